@@ -1,0 +1,38 @@
+// It gains 1 a beat until beat 4, 1/3 until beat 10, and 2 from there on.
+fn sample() -> Scale {
+  var scale = Scale.new(fraction(1))
+  scale.set_rate(fraction(10), fraction(2))
+  scale.set_rate(fraction(4), fraction(1, 3))
+  scale
+}
+
+fn Scale.readings(self, beats: [Int]) -> Text {
+  beats.map(beat => "{@value_at(fraction(beat))}").join(" ")
+}
+
+expect sample().readings([-2, 0, 4, 5, 10, 11]) == "-2 0 4 13/3 6 8"
+expect sample().rate_at(fraction(4)) == fraction(1, 3)
+
+test "a value leads back to its beat" {
+  beat = fraction(each(-3..24), 2)
+  expect sample().beat_at(sample().value_at(beat)) == beat
+}
+
+test "a change replaces one on the same beat" {
+  var scale = sample()
+  scale.set_rate(fraction(4), fraction(3))
+  expect scale.segments.size == 3 and scale.readings([4, 10, 11]) == "4 22 24"
+}
+
+test "the earlier rate carries on where a change is removed" {
+  var scale = sample()
+  expect not scale.remove_change(fraction(each(-1, 0, 5)))
+  expect scale.remove_change(fraction(4))
+  expect scale.readings([5, 10, 11]) == "5 10 12"
+}
+
+test "beats that are inserted at a change take its rate, and delay the later changes" {
+  var scale = sample()
+  scale.insert_beats(fraction(4), fraction(3))
+  expect scale.readings([4, 7, 13, 14]) == "4 5 7 9"
+}
