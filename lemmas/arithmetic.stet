@@ -1,0 +1,66 @@
+// The laws of order that the other modules' proofs use, so that none of them has to multiply out.
+
+part of fractions
+
+pub proof fn order_reverses(a: Fraction, b: Fraction) {
+  about order(a, b)
+  claim order(a, b) == -order(b, a)
+}
+
+pub proof fn order_is_transitive(a: Fraction, b: Fraction, c: Fraction) {
+  about order(a, b), order(b, c)
+  claim if order(a, b) <= 0 and order(b, c) <= 0 { order(a, c) == min(order(a, b), order(b, c)) }
+
+  prove gap(a, c) * b.bottom() == gap(a, b) * c.bottom() + gap(b, c) * a.bottom()
+  scaling_keeps_sign(gap(a, c), b.bottom())
+  scaling_keeps_sign(gap(a, b), c.bottom())
+  scaling_keeps_sign(gap(b, c), a.bottom())
+}
+
+pub proof fn adding_keeps_order(
+  a: Fraction,
+  b: Fraction,
+  step: Fraction,
+  x: Fraction,
+  y: Fraction,
+) {
+  require is_sum(x, a, step), is_sum(y, b, step)
+  claim order(x, y) == order(a, b)
+
+  unfold is_sum(x, a, step)
+  unfold is_sum(y, b, step)
+  prove gap(x, y) * (a.bottom() * b.bottom() * step.bottom())
+    == gap(a, b) * (x.bottom() * y.bottom() * step.bottom())
+  scaling_keeps_sign(gap(x, y), a.bottom() * b.bottom() * step.bottom())
+  scaling_keeps_sign(gap(a, b), x.bottom() * y.bottom() * step.bottom())
+}
+
+pub proof fn multiplying_keeps_order(
+  a: Fraction,
+  b: Fraction,
+  rate: Fraction,
+  x: Fraction,
+  y: Fraction,
+) {
+  require is_product(x, a, rate), is_product(y, b, rate), rate.top() > 0
+  claim order(x, y) == order(a, b)
+
+  unfold is_product(x, a, rate)
+  unfold is_product(y, b, rate)
+  prove gap(x, y) * (a.bottom() * b.bottom() * rate.bottom())
+    == gap(a, b) * (x.bottom() * y.bottom() * rate.top())
+  scaling_keeps_sign(gap(x, y), a.bottom() * b.bottom() * rate.bottom())
+  scaling_keeps_sign(gap(a, b), x.bottom() * y.bottom() * rate.top())
+}
+
+// The numerator of a - b.
+spec fn gap(a: Fraction, b: Fraction) -> Int {
+  claim result.sign() == order(a, b)
+
+  a.top() * b.bottom() - b.top() * a.bottom()
+}
+
+proof fn scaling_keeps_sign(number: Int, factor: Int) {
+  require factor > 0
+  claim (number * factor).sign() == number.sign()
+}
