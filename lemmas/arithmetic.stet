@@ -24,7 +24,10 @@ pub proof fn adding_keeps_order(
   x: Fraction,
   y: Fraction,
 ) {
+  about is_sum(x, a, step), is_sum(y, b, step)
+
   require is_sum(x, a, step), is_sum(y, b, step)
+
   claim order(x, y) == order(a, b)
 
   unfold is_sum(x, a, step)
@@ -42,7 +45,10 @@ pub proof fn multiplying_keeps_order(
   x: Fraction,
   y: Fraction,
 ) {
+  about is_product(x, a, rate), is_product(y, b, rate)
+
   require is_product(x, a, rate), is_product(y, b, rate), rate.top() > 0
+
   claim order(x, y) == order(a, b)
 
   unfold is_product(x, a, rate)
@@ -51,6 +57,38 @@ pub proof fn multiplying_keeps_order(
     == gap(a, b) * (x.bottom() * y.bottom() * rate.top())
   scaling_keeps_sign(gap(x, y), a.bottom() * b.bottom() * rate.bottom())
   scaling_keeps_sign(gap(a, b), x.bottom() * y.bottom() * rate.top())
+}
+
+pub proof fn sum_is_past_its_start(sum: Fraction, step: Fraction, start: Fraction) {
+  about is_sum(sum, step, start)
+  about is_sum(sum, start, step)
+
+  require is_sum(sum, step, start) or is_sum(sum, start, step)
+
+  claim order(sum, start) == step.top().sign()
+
+  unfold is_sum(sum, step, start)
+  unfold is_sum(sum, start, step)
+  prove gap(sum, start) * step.bottom() == step.top() * (start.bottom() * sum.bottom())
+  scaling_keeps_sign(gap(sum, start), step.bottom())
+  scaling_keeps_sign(step.top(), start.bottom() * sum.bottom())
+}
+
+pub proof fn multiplying_keeps_sign(product: Fraction, a: Fraction, rate: Fraction) {
+  about is_product(product, a, rate)
+
+  require is_product(product, a, rate), rate.top() > 0
+
+  claim product.top().sign() == a.top().sign()
+
+  unfold is_product(product, a, rate)
+  scaling_keeps_sign(product.top(), a.bottom() * rate.bottom())
+  scaling_keeps_sign(a.top(), rate.top() * product.bottom())
+}
+
+pub proof fn order_against_zero(a: Fraction, zero: Fraction) {
+  require zero.top() == 0
+  claim order(a, zero) == a.top().sign()
 }
 
 // The numerator of a - b.

@@ -1,39 +1,71 @@
 // A scale that runs alongside the beats, at a rate that changes from time to time. The tempo map is
 // one, in seconds per beat, and the meter map is another, in bars per beat.
 
-import ../fractions { Fraction, fraction }
+part lemmas/segments
+
+import ../fractions { Fraction, fraction, is_product, is_sum, order }
 
 // From `beat`, where the scale reads `value`, it gains `rate` with each beat.
-pub data Segment { beat: Fraction, value: Fraction, rate: Fraction } where rate.sign() > 0
+pub data Segment { beat: Fraction, value: Fraction, rate: Fraction }
 
-fn Segment.value_at(self, beat: Fraction) -> Fraction { beat.sub(@beat).mul(@rate).add(@value) }
+type Axis = beat | value
 
-fn Segment.beat_at(self, value: Fraction) -> Fraction { value.sub(@value).div(@rate).add(@beat) }
+fn Segment.start(self, axis: Axis) -> read Fraction {
+  match axis {
+    :beat => @beat
+    :value => @value
+  }
+}
+
+fn Segment.value_at(self, beat: Fraction) -> Fraction {
+  claim @reads(beat, result)
+
+  beat.sub(@beat).mul(@rate).add(@value)
+}
+
+fn Segment.beat_at(self, value: Fraction) -> Fraction {
+  proved require @rate.top() > 0
+  claim @reads(result, value)
+
+  value.sub(@value).div(@rate).add(@beat)
+}
 
 // The first segment starts at beat 0 and also reaches back before it. The last one never ends.
 pub type Scale { pub readonly segments: List<Segment> }
+  claim @segments.size > 0 and @segments[0].beat.top() == 0 and @segments[0].value.top() == 0
+  claim every segment in @segments { segment.rate.top() > 0 }
+
+  // Each segment starts after the one before it, and from the value that that one has reached.
+  claim every i in 1..@segments.size { @segments[i - 1].leads_to(@segments[i]) }
 
 pub fn Scale.new(take rate: Fraction) -> Scale {
-  require rate.sign() > 0
+  proved require rate.top() > 0
 
   Scale { segments: [Segment { beat: fraction(0), value: fraction(0), rate }] }
 }
 
 pub fn Scale.value_at(self, beat: Fraction) -> Fraction {
-  @segments[@index_at_beat(beat)].value_at(beat)
+  claim @reads(beat, result)
+
+  @segments[@index_at(:beat, beat)].value_at(beat)
 }
 
 pub fn Scale.beat_at(self, value: Fraction) -> Fraction {
-  @segments[@index_at_value(value)].beat_at(value)
+  claim @reads(result, value)
+
+  at = @index_at(:value, value)
+  beat = @segments[at].beat_at(value)
+  proof edges_agree(self, at, beat, value)
+  beat
 }
 
-pub fn Scale.rate_at(self, beat: Fraction) -> Fraction { @segments[@index_at_beat(beat)].rate }
+pub fn Scale.rate_at(self, beat: Fraction) -> Fraction { @segments[@index_at(:beat, beat)].rate }
 
 // Sets the rate from `beat` until the next change. Later changes stay on their beats.
 pub fn Scale.set_rate(edit self, take beat: Fraction, take rate: Fraction) {
-  require beat.sign() >= 0, rate.sign() > 0
+  proved require beat.top() >= 0, rate.top() > 0
 
-  at = @index_at_beat(beat)
+  at = @index_at(:beat, beat)
   later = @segments.split_off(at + 1)
   if @segments[at].beat == beat { @segments[at].rate = rate } else { @append(beat, rate) }
   for segment in take later { @append(segment.beat, segment.rate) }
@@ -41,7 +73,7 @@ pub fn Scale.set_rate(edit self, take beat: Fraction, take rate: Fraction) {
 
 // Returns false if no change is at `beat`. The opening rate isn't a change, so it always stays.
 pub fn Scale.remove_change(edit self, beat: Fraction) -> Bool {
-  at = @index_at_beat(beat)
+  at = @index_at(:beat, beat)
   if at == 0 or @segments[at].beat != beat { return false }
 
   later = @segments.split_off(at + 1)
@@ -52,23 +84,76 @@ pub fn Scale.remove_change(edit self, beat: Fraction) -> Bool {
 
 // Inserts `length` beats at `beat`, at the rate that's in force there.
 pub fn Scale.insert_beats(edit self, beat: Fraction, length: Fraction) {
-  require length.sign() >= 0
+  proved require length.top() >= 0
 
-  later = @segments.split_off(@index_at_beat(beat) + 1)
-  for segment in take later { @append(segment.beat.add(length), segment.rate) }
+  later = @segments.split_off(@index_at(:beat, beat) + 1)
+  for i, segment in later {
+    invariant i == later.size
+      or order(@last_change(), later[i].beat) < 0
+      or (i > 0 and is_sum(@last_change(), later[i - 1].beat, length))
+
+    prove i == 0 or later[i - 1].leads_to(segment)
+    @append(segment.beat.add(length), segment.rate)
+  }
 }
 
 fn Scale.append(edit self, take beat: Fraction, take rate: Fraction) {
-  require @segments.last() is some(last) and last.beat.is_less_than(beat), rate.sign() > 0
+  proved require order(@last_change(), beat) < 0, rate.top() > 0
+  claim identical(@last_change(), old beat)
 
   value = @segments[@segments.size - 1].value_at(beat)
   @segments.push(Segment { beat, value, rate })
 }
 
-fn Scale.index_at_beat(self, beat: Fraction) -> Int {
-  @segments[1..].partition_point(segment => not beat.is_less_than(segment.beat))
+// Finds the segment that a beat or a value is in. The search is written out because a proof can't
+// rely on big arithmetic inside partition_point's closure.
+fn Scale.index_at(self, axis: Axis, point: Fraction) -> Int {
+  claim 0 <= result < @segments.size
+  claim result == 0 or order(@segments[result].start(axis), point) <= 0
+  claim result == @segments.size - 1 or order(point, @segments[result + 1].start(axis)) < 0
+
+  var low = 0, high: Int = @segments.size
+  while high - low > 1 {
+    decreases high - low
+    invariant 0 <= low < high <= @segments.size
+    invariant low == 0 or order(@segments[low].start(axis), point) <= 0
+    invariant high == @segments.size or order(point, @segments[high].start(axis)) < 0
+
+    middle = (low + high) / 2
+    if point.is_less_than(@segments[middle].start(axis)) { high = middle } else { low = middle }
+  }
+
+  low
 }
 
-fn Scale.index_at_value(self, value: Fraction) -> Int {
-  @segments[1..].partition_point(segment => not value.is_less_than(segment.value))
+// value == (beat - @beat) * @rate + @value
+spec fn Segment.reads(self, beat: Fraction, value: Fraction) -> Bool {
+  opaque
+
+  any elapsed: Fraction {
+    any gain: Fraction {
+      is_sum(beat, elapsed, @beat)
+        and is_product(gain, elapsed, @rate)
+        and is_sum(value, gain, @value)
+    }
+  }
+}
+
+spec fn Segment.leads_to(self, next: Segment) -> Bool {
+  order(@beat, next.beat) < 0 and @reads(next.beat, next.value)
+}
+
+spec fn Scale.last_change(self) -> Fraction { @segments[@segments.size - 1].beat }
+
+spec fn Scale.covers(self, at: Int, beat: Fraction) -> Bool {
+  0 <= at < @segments.size
+    and (at == 0 or order(@segments[at].beat, beat) <= 0)
+    and (at == @segments.size - 1 or order(beat, @segments[at + 1].beat) < 0)
+}
+
+// Whether the scale reads `value` at `beat`.
+pub spec fn Scale.reads(self, beat: Fraction, value: Fraction) -> Bool {
+  opaque
+
+  any at in 0..@segments.size { @covers(at, beat) and @segments[at].reads(beat, value) }
 }
