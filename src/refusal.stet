@@ -3,6 +3,8 @@
 import ../fractions { Fraction }
 
 pub type Refusal =
+  | tempo_not_positive
+  | meter_not_positive
   | before_start  // Tempos, meters and bars can only be edited from beat 0 on.
   | mid_bar(Fraction)  // A meter change was asked for at this beat, which isn't a barline.
   | strands_meter_change(Fraction)  // The later change at this beat would lose its barline.
@@ -12,6 +14,8 @@ pub type Refusal =
 Refusal is Shown {
   fn text(self) -> Text {
     match self {
+      :tempo_not_positive => "a tempo has to be above zero"
+      :meter_not_positive => "a bar has to have more than zero beats"
       :before_start => "the tempo and the bars can't be edited before beat 0"
       :mid_bar(beat) => "the meter can't change at beat {beat}, in the middle of a bar"
       :strands_meter_change(beat) => "the meter change at beat {beat} would be left inside a bar"
