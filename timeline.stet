@@ -9,19 +9,39 @@ import ./fractions { fraction }
 import ./src/meter_map { MeterMap }
 import ./src/refusal
 import ./src/scale { Scale }
+import ./src/schedule { Point, Schedule }
+import ./src/track
 
 pub type Fraction = fractions.Fraction
 pub type BarPosition = meter_map.BarPosition
 pub type Refusal = refusal.Refusal
+pub type EventId = track.EventId
+pub type Pin = schedule.Pin
 
 pub data TempoChange { beat: Fraction, tempo: Tempo }
 pub data MeterChange { beat: Fraction, meter: Meter }
 
-pub type Timeline { clock: Scale, meters: MeterMap }
+// An event, and where it falls under the present tempo map. It borrows its value from the timeline.
+pub data Event<T: Owned> { id: EventId, pin: Pin, beat: Fraction, seconds: Fraction, value: read T }
+
+// T is whatever the caller keeps for each event, such as a note or a lighting cue.
+pub type Timeline<T: Owned> {
+  clock: Scale,
+  meters: MeterMap,
+  schedule: Schedule,
+  values: Map<EventId, T>,
+  next_id: EventId,
+}
 
 // The opening tempo and meter also reach back before beat 0, for a count-in.
-pub fn Timeline.new(tempo: Tempo, meter: Meter) -> Timeline {
-  Timeline { clock: Scale.new(tempo.seconds_per_beat), meters: MeterMap.new(meter.beats_per_bar) }
+pub fn Timeline.new(tempo: Tempo, meter: Meter) -> Timeline<T> {
+  Timeline {
+    clock: Scale.new(tempo.seconds_per_beat),
+    meters: MeterMap.new(meter.beats_per_bar),
+    schedule: Schedule.new(),
+    values: Map(),
+    next_id: 1,
+  }
 }
 
 // Converting. Any call that takes a Position refuses a bar with an offset that's outside it.
@@ -40,6 +60,72 @@ pub fn Timeline.seconds_at(self, position: Position) -> Fraction fails Refusal {
 
 pub fn Timeline.bar_at(self, position: Position) -> BarPosition fails Refusal {
   @meters.bar_at(@beat_at(position))
+}
+
+fn Timeline.point_at(self, position: Position) -> Point fails Refusal {
+  Point { beat: @beat_at(position), seconds: @seconds_at(position) }
+}
+
+// Events. They're listed in order of time, and simultaneous ones in the order that they were added.
+
+// Adds an event, and returns an id that this timeline has never returned before. It's pinned to its
+// time if `at` is in seconds, and to its beat if `at` is a beat or a bar.
+pub fn Timeline.add(edit self, at: Position, take value: T) -> EventId fails Refusal {
+  id = @next_id
+  (pin, position) = @pin_for(at)
+  @schedule.put(id, pin, position)
+  @values[id] = value
+  @next_id += 1
+  id
+}
+
+// Pins an event afresh, as `add` would. Returns false if there's no such event.
+pub fn Timeline.move(edit self, id: EventId, to: Position) -> Bool fails Refusal {
+  (pin, position) = @pin_for(to)
+  if not @values.has(id) { return false }
+  @schedule.put(id, pin, position)
+  true
+}
+
+fn Timeline.pin_for(self, position: Position) -> (Pin, Fraction) fails Refusal {
+  if position is :seconds(time) { (:time, time) } else { (:beat, @beat_at(position)) }
+}
+
+// Takes an event out and returns its value, or none if there's no such event.
+pub fn Timeline.remove(edit self, id: EventId) -> T? {
+  @schedule.remove(id)
+  @values.swap_remove(id)
+}
+
+pub fn Timeline.event(self, id: EventId) -> Event<T>? {
+  (pin, point) = try @schedule.locate(@clock, id)
+  Event { id, pin, beat: point.beat, seconds: point.seconds, value: @values[id] }
+}
+
+// Returns an event's value, to read or to change in place.
+pub fn Timeline.value(self, id: EventId) -> edit T? { @values.get(id) }
+
+pub fn Timeline.size(self) -> Size { @values.size }
+
+pub fn Timeline.events(self) -> List<Event<T>> { @describe(@schedule.sequence(@clock)) }
+
+// Returns the events that are at or after `start` and before `end`, so that windows which share an
+// edge deliver each event once. The two can be on different scales.
+pub fn Timeline.window(self, start: Position, end: Position) -> List<Event<T>> fails Refusal {
+  from self
+
+  @describe(@schedule.window(@clock, @point_at(start), @point_at(end)))
+}
+
+fn Timeline.describe(self, ids: [EventId]) -> List<Event<T>> {
+  from self
+
+  var events = List<Event<T>>()
+  for id in ids {
+    events.push(@event(id) else panic("the schedule lists only its own events"))
+  }
+
+  events
 }
 
 // The tempo map. A change stays on its beat, whichever scale its position was given on.

@@ -1,6 +1,6 @@
 // Two bars of 4 at 120 bpm, which take 4 seconds, and then bars of 3 at 90 bpm.
-fn song() -> Timeline {
-  var piece = Timeline.new(bpm(120), bars_of(4))
+fn song() -> Timeline<Text> {
+  var piece = Timeline<Text>.new(bpm(120), bars_of(4))
   piece.set_meter(bar(3), bars_of(3))
   piece.set_tempo(seconds(4), bpm(90))
   piece
@@ -40,7 +40,7 @@ test "a meter change in the middle of a bar is refused, however it's addressed" 
 }
 
 test "a long accelerando stays exact" {
-  var piece = Timeline.new(bpm(60), bars_of(4))
+  var piece = Timeline<Text>.new(bpm(60), bars_of(4))
   for step in 1..=60 { piece.set_tempo(beat(step), bpm(60 + step)) }
 
   // This is 60/60 + 60/61 + … + 60/119, as Python's fractions module adds it up.
@@ -48,4 +48,57 @@ test "a long accelerando stays exact" {
   expect "{time}"
     == "666570569988096619053649359505991080365323556490969/15931467538770474325225183970938005896610442242960"
   expect piece.beat_at(:seconds(time)) == fraction(60)
+}
+
+fn names(events: [Event<Text>]) -> Text { events.map(event => "{event.value}").join(" ") }
+
+fn Timeline.place_of(self, id: EventId) -> Text? {
+  event = try @event(id)
+  "{event.pin}: beat {event.beat}, {event.seconds} s"
+}
+
+test "a tempo change leaves each event fixed on its own scale" {
+  var piece = song()
+  (chord, flash) = (piece.add(bar(2), "chord"), piece.add(seconds(2), "flash"))
+  piece.set_tempo(beat(0), bpm(80))
+  expect piece.place_of(chord) == "beat: beat 4, 3 s"
+  expect piece.place_of(flash) == "time: beat 8/3, 2 s"
+}
+
+test "a meter change moves barlines and not events" {
+  var piece = song()
+  chord = piece.add(bar(2), "chord")
+  piece.set_meter(bar(1), bars_of(2))
+  expect piece.place_of(chord) == "beat: beat 4, 2 s" and piece.bar_at(beat(4)).number == 3
+}
+
+test "events on an edge are in the later window, in the order that they were added" {
+  var piece = song()
+  for (at, name) in [
+    (beat(5), "e"),
+    (beat(4), "b"),
+    (seconds(2), "c"),
+    (bar(2), "d"),
+    (seconds(0), "a"),
+  ] {
+    _ = piece.add(at, name)
+  }
+
+  edges = [beat(4), bar(2), seconds(2)]
+  expect names(piece.window(beat(0), each(edges))) == "a"
+  expect names(piece.window(each(edges), seconds(9))) == "b c d e"
+  expect names(piece.events()) == "a b c d e" and piece.window(bar(9), bar(1)).is_empty()
+}
+
+test "an event can be edited, pinned to the other scale and removed" {
+  var piece = song()
+  id = piece.add(beat(4), "chord")
+  if edit piece.value(id) is some(name) { name.add("!") }
+  expect piece.move(id, seconds(3)) and piece.place_of(id) == "time: beat 6, 3 s"
+  expect piece.move(id, bar(3, 3)) fails :outside_bar
+  expect names(piece.events()) == "chord!" and piece.remove(id) == "chord!"
+
+  expect piece.add(beat(4), "other") != id
+  expect piece.remove(id) is none and not piece.move(id, beat(0)) and piece.event(id) is none
+  expect piece.size() == 1
 }

@@ -1,0 +1,68 @@
+// Where each event is pinned. Only that one position is stored, and the other is worked out from
+// the tempo map when it's needed, so a tempo edit has nothing here to update.
+
+import ../fractions { Fraction }
+import ./scale { Scale }
+import ./track { EventId, Track }
+
+// The scale that an event is fixed on.
+pub type Pin = beat | time
+
+// One point, on both scales.
+pub data Point { beat: Fraction, seconds: Fraction }
+
+pub type Schedule { on_beats: Track, on_clock: Track }
+
+pub fn Schedule.new() -> Schedule { Schedule { on_beats: Track.new(), on_clock: Track.new() } }
+
+// Pins an event to a position on one scale, in place of any pin that it had.
+pub fn Schedule.put(edit self, id: EventId, pin: Pin, take position: Fraction) {
+  @remove(id)
+  match pin {
+    :beat => @on_beats.add(id, position)
+    :time => @on_clock.add(id, position)
+  }
+}
+
+pub fn Schedule.remove(edit self, id: EventId) {
+  @on_beats.remove(id)
+  @on_clock.remove(id)
+}
+
+pub fn Schedule.locate(self, clock: Scale, id: EventId) -> (Pin, Point)? {
+  if @on_beats.positions.get(id) is some(beat) {
+    return (Pin.beat, Point { beat, seconds: clock.value_at(beat) })
+  }
+
+  seconds = try @on_clock.positions.get(id)
+  (Pin.time, Point { beat: clock.beat_at(seconds), seconds })
+}
+
+// Returns every event, in order.
+pub fn Schedule.sequence(self, clock: Scale) -> List<EventId> {
+  @merge(clock, @on_beats.ids, @on_clock.ids)
+}
+
+// Returns the events that are at or after `start` and before `end`, in order.
+pub fn Schedule.window(self, clock: Scale, start: Point, end: Point) -> List<EventId> {
+  @merge(
+    clock,
+    @on_beats.between(start.beat, end.beat),
+    @on_clock.between(start.seconds, end.seconds),
+  )
+}
+
+// Interleaves a stretch of each track. A piece usually has far more notes than timed cues, so only
+// the cues are converted, and each is placed by a binary search.
+fn Schedule.merge(self, clock: Scale, by_beat: [EventId], by_time: [EventId]) -> List<EventId> {
+  var merged = List<EventId>(), rest = by_beat
+  for id in by_time {
+    earlier = @on_beats.count_before(rest, clock.beat_at(@on_clock.positions[id]), id)
+    merged.extend(rest[..earlier])
+    merged.push(id)
+    rest = rest[earlier..]
+  }
+
+  merged.extend(rest)
+  merged
+}
