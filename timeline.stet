@@ -8,6 +8,7 @@ part units
 import ./fractions { fraction }
 import ./src/meter_map { MeterMap }
 import ./src/refusal
+import ./src/reordering { reordered }
 import ./src/scale { Scale }
 import ./src/schedule { Point, Schedule }
 import ./src/track
@@ -17,6 +18,7 @@ pub type BarPosition = meter_map.BarPosition
 pub type Refusal = refusal.Refusal
 pub type EventId = track.EventId
 pub type Pin = schedule.Pin
+pub type Reordered = reordering.Reordered
 
 pub data TempoChange { beat: Fraction, tempo: Tempo }
 pub data MeterChange { beat: Fraction, meter: Meter }
@@ -131,15 +133,22 @@ fn Timeline.describe(self, ids: [EventId]) -> List<Event<T>> {
 // The tempo map. A change stays on its beat, whichever scale its position was given on.
 
 // Sets the tempo from `at` until the next change, replacing any change that's already there.
-pub fn Timeline.set_tempo(edit self, at: Position, tempo: Tempo) fails Refusal {
+// Returns the events that now fall in a different order.
+pub fn Timeline.set_tempo(edit self, at: Position, tempo: Tempo) -> List<Reordered> fails Refusal {
   start = @beat_at(at)
   if start.sign() < 0 { fail :before_start }
+  old_order = @schedule.sequence(@clock)
   @clock.set_rate(start, tempo.seconds_per_beat)
+  reordered(old_order, @schedule.sequence(@clock))
 }
 
-// Lets the tempo before `at` carry on. Returns false if no change is there, as at beat 0.
-pub fn Timeline.remove_tempo_change(edit self, at: Position) -> Bool fails Refusal {
-  @clock.remove_change(@beat_at(at))
+// Lets the tempo before `at` carry on. Returns the events that now fall in a different order, or
+// none if no change is there, as at beat 0.
+pub fn Timeline.remove_tempo_change(edit self, at: Position) -> List<Reordered>? fails Refusal {
+  start = @beat_at(at)
+  old_order = @schedule.sequence(@clock)
+  if not @clock.remove_change(start) { return none }
+  reordered(old_order, @schedule.sequence(@clock))
 }
 
 pub fn Timeline.tempo_at(self, at: Position) -> Tempo fails Refusal {

@@ -2,7 +2,7 @@
 fn song() -> Timeline<Text> {
   var piece = Timeline<Text>.new(bpm(120), bars_of(4))
   piece.set_meter(bar(3), bars_of(3))
-  piece.set_tempo(seconds(4), bpm(90))
+  _ = piece.set_tempo(seconds(4), bpm(90))
   piece
 }
 
@@ -25,7 +25,7 @@ test "a count-in has the opening tempo and meter" {
 
 test "a tempo change stays on its beat when an earlier tempo changes" {
   var piece = song()
-  piece.set_tempo(beat(0), bpm(60))
+  _ = piece.set_tempo(beat(0), bpm(60))
   expect piece.tempo_changes().map(change => "{change.beat}: {change.tempo}")
     == ["0: 60 bpm", "8: 90 bpm"]
   expect piece.seconds_at(bar(4)) == fraction(10)
@@ -41,7 +41,7 @@ test "a meter change in the middle of a bar is refused, however it's addressed" 
 
 test "a long accelerando stays exact" {
   var piece = Timeline<Text>.new(bpm(60), bars_of(4))
-  for step in 1..=60 { piece.set_tempo(beat(step), bpm(60 + step)) }
+  for step in 1..=60 { _ = piece.set_tempo(beat(step), bpm(60 + step)) }
 
   // This is 60/60 + 60/61 + … + 60/119, as Python's fractions module adds it up.
   time = piece.seconds_at(beat(60))
@@ -60,7 +60,7 @@ fn Timeline.place_of(self, id: EventId) -> Text? {
 test "a tempo change leaves each event fixed on its own scale" {
   var piece = song()
   (chord, flash) = (piece.add(bar(2), "chord"), piece.add(seconds(2), "flash"))
-  piece.set_tempo(beat(0), bpm(80))
+  _ = piece.set_tempo(beat(0), bpm(80))
   expect piece.place_of(chord) == "beat: beat 4, 3 s"
   expect piece.place_of(flash) == "time: beat 8/3, 2 s"
 }
@@ -101,4 +101,39 @@ test "an event can be edited, pinned to the other scale and removed" {
   expect piece.add(beat(4), "other") != id
   expect piece.remove(id) is none and not piece.move(id, beat(0)) and piece.event(id) is none
   expect piece.size() == 1
+}
+
+// A cue at 5/2 seconds, among notes at 0, 2, 4 and 6.
+fn scored_scene() -> Timeline<Text> {
+  var piece = song()
+  _ = piece.add(seconds(5, 2), "cue")
+  for index, name in ["a", "b", "c", "d"] { _ = piece.add(bar(index + 1), name) }
+  piece
+}
+
+fn summary(piece: Timeline<Text>, report: [Reordered]) -> Text {
+  report.map(moved => "{piece.values[moved.id]} {moved.old_index}>{moved.new_index}").join(", ")
+}
+
+test "a tempo edit reports the events that changed order" {
+  var piece = scored_scene()
+  faster = piece.set_tempo(beat(0), bpm(240))
+  expect summary(piece, faster) == "c 3>2, cue 2>3"
+  slower = piece.set_tempo(beat(1), bpm(30))
+  expect summary(piece, slower) == "cue 3>1, b 1>2, c 2>3"
+  restored = try piece.remove_tempo_change(beat(1))
+  expect summary(piece, restored) == "b 2>1, c 3>2, cue 1>3"
+  expect piece.remove_tempo_change(beat(each(0, 1))) is none
+}
+
+test "events that move without passing another aren't reported" {
+  var piece = scored_scene()
+  expect piece.set_tempo(beat(0), bpm(100)).is_empty()
+}
+
+test "a new tie is reported only if it changes the listing" {
+  var piece = scored_scene()
+  expect piece.set_tempo(beat(0), bpm(192)).is_empty()  // c meets the cue, which was added first.
+  report = piece.set_tempo(beat(0), bpm(96))            // Now b meets it.
+  expect summary(piece, report) == "cue 2>1, b 1>2"
 }
