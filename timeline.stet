@@ -163,7 +163,7 @@ pub fn Timeline.tempo_changes(self) -> List<TempoChange> {
   })
 }
 
-// The meter map. Editing it moves barlines, and never an event or a tempo change.
+// The bars. A meter edit moves barlines, and never an event or a tempo change.
 
 // Sets the meter from `at` until the next change, replacing any change that's already there. It's
 // refused unless `at` is a barline, and every later change would still be on one.
@@ -187,4 +187,21 @@ pub fn Timeline.meter_changes(self) -> List<MeterChange> {
     beat: change.beat,
     meter: Meter { beats_per_bar: @meters.beats_per_bar(change.beat) },
   })
+}
+
+// Inserts `count` bars before the bar numbered `before`, in that bar's meter and at the tempo of
+// its downbeat. The music from there on moves later, with its beat-pinned events and its tempo and
+// meter changes, and time-pinned events stay. Returns the events that now fall in a different
+// order.
+pub fn Timeline.insert_bars(edit self, before: Int, count: Size = 1) -> List<Reordered>
+    fails Refusal {
+  if before < 1 { fail :before_start }
+  barline = @meters.barline(before)
+  length = fraction(count).mul(@meters.beats_per_bar(barline))
+
+  old_order = @schedule.sequence(@clock)
+  @meters.insert_beats(barline, length)
+  @clock.insert_beats(barline, length)
+  @schedule.insert_beats(barline, length)
+  reordered(old_order, @schedule.sequence(@clock))
 }

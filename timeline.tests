@@ -137,3 +137,27 @@ test "a new tie is reported only if it changes the listing" {
   report = piece.set_tempo(beat(0), bpm(96))            // Now b meets it.
   expect summary(piece, report) == "cue 2>1, b 1>2"
 }
+
+test "inserted bars carry the later music past a timed cue" {
+  var piece = scored_scene()
+  report = piece.insert_bars(2, count: 2)
+  expect summary(piece, report) == "cue 2>1, b 1>2"
+  expect "{piece.events().map(event => event.seconds)}" == "[0, 5/2, 6, 8, 10]"
+  expect piece.tempo_changes()[1].beat == fraction(16)
+  expect piece.meter_changes()[1].beat == fraction(16)
+}
+
+test "inserted bars are like the bar that they come before" {
+  var piece = scored_scene()
+  expect piece.insert_bars(3).is_empty()
+  expect piece.meter_at(bar(3)) == bars_of(3) and piece.tempo_at(bar(3)) == bpm(90)
+  expect "{piece.events().map(event => event.beat)}" == "[0, 4, 5, 11, 14]"
+}
+
+test "bars can be inserted before bar 1, and not in the count-in" {
+  var piece = scored_scene()
+  expect piece.insert_bars(0) fails :before_start
+  expect piece.insert_bars(1, count: 0).is_empty() and piece == scored_scene()
+  _ = piece.insert_bars(1, count: 2)
+  expect names(piece.events()) == "cue a b c d"
+}

@@ -72,6 +72,15 @@ pub fn MeterMap.remove(edit self, beat: Fraction) -> Bool fails Refusal {
   true
 }
 
+// Inserts `length` beats at a barline. They have to make whole bars of the meter that's there.
+pub fn MeterMap.insert_beats(edit self, barline: Fraction, length: Fraction) {
+  proved require length.top() >= 0
+
+  var bars = @bars
+  bars.insert_beats(barline, length)
+  self = on_barlines(bars) catch _ { panic("whole bars leave later changes on their barlines") }
+}
+
 // An edit moves the barlines after it, so it's made on a copy, which has to pass this check.
 fn on_barlines(take bars: Scale) -> MeterMap fails Refusal {
   for change in bars.segments {

@@ -29,6 +29,13 @@ pub fn Schedule.remove(edit self, id: EventId) {
   @on_clock.remove(id)
 }
 
+// Makes room for `length` new beats at `start`, by moving the events that are pinned to later ones.
+pub fn Schedule.insert_beats(edit self, start: Fraction, length: Fraction) {
+  proved require length.top() >= 0
+
+  @on_beats.delay(start, length)
+}
+
 pub fn Schedule.locate(self, clock: Scale, id: EventId) -> (Pin, Point)? {
   if @on_beats.positions.get(id) is some(beat) {
     return (Pin.beat, Point { beat, seconds: clock.value_at(beat) })

@@ -25,6 +25,13 @@ pub fn Track.remove(edit self, id: EventId) {
   _ = @positions.swap_remove(id)
 }
 
+// Moves each event that's at or after `start` later by `length`.
+pub fn Track.delay(edit self, start: Fraction, length: Fraction) {
+  proved require length.top() >= 0
+
+  for id in @ids[@count_before(@ids, start)..] { @positions[id] = @positions[id].add(length) }
+}
+
 // Returns the events that are at or after `start` and before `end`, in order.
 pub fn Track.between(self, start: Fraction, end: Fraction) -> [EventId] {
   from self
