@@ -34,6 +34,10 @@ pub type Timeline<T: Owned> {
   values: Map<EventId, T>,
   next_id: EventId,
 }
+  // An edit that's refused changes nothing.
+  claim every pub method except [value, remove] {
+    if fails { identical(self, old self) }
+  }
 
 // The opening tempo and meter also reach back before beat 0, for a count-in.
 pub fn Timeline.new(tempo: Tempo, meter: Meter) -> Timeline<T> {
@@ -135,6 +139,9 @@ fn Timeline.describe(self, ids: [EventId]) -> List<Event<T>> {
 // Sets the tempo from `at` until the next change, replacing any change that's already there.
 // Returns the events that now fall in a different order.
 pub fn Timeline.set_tempo(edit self, at: Position, tempo: Tempo) -> List<Reordered> fails Refusal {
+  claim identical(@schedule, old @schedule)
+  claim if at is :beat(number) { fails == (number.top() < 0) }
+
   start = @beat_at(at)
   if start.sign() < 0 { fail :before_start }
   old_order = @schedule.sequence(@clock)
@@ -145,6 +152,8 @@ pub fn Timeline.set_tempo(edit self, at: Position, tempo: Tempo) -> List<Reorder
 // Lets the tempo before `at` carry on. Returns the events that now fall in a different order, or
 // none if no change is there, as at beat 0.
 pub fn Timeline.remove_tempo_change(edit self, at: Position) -> List<Reordered>? fails Refusal {
+  claim identical(@schedule, old @schedule)
+
   start = @beat_at(at)
   old_order = @schedule.sequence(@clock)
   if not @clock.remove_change(start) { return none }

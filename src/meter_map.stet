@@ -54,6 +54,7 @@ pub fn MeterMap.beats_per_bar(self, beat: Fraction) -> Fraction {
 pub fn MeterMap.set(edit self, beat: Fraction, beats_per_bar: Fraction) fails Refusal {
   proved require beats_per_bar.top() > 0
   claim if fails { identical(self, old self) }
+  claim (fails :mid_bar(_)) == (beat.top() >= 0 and not is_integer((old @bars).value_at(beat)))
 
   if beat.sign() < 0 { fail :before_start }
   if not @bars.value_at(beat).is_whole() { fail :mid_bar(beat) }

@@ -3,7 +3,10 @@
 part of scale
 
 pub proof fn Scale.keeps_order(self, a: Fraction, x: Fraction, b: Fraction, y: Fraction) {
+  about @reads(a, x), @reads(b, y)
+
   require @reads(a, x), @reads(b, y)
+
   claim order(a, b) == order(x, y)
 
   unfold @reads(a, x)
