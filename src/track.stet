@@ -1,50 +1,131 @@
 // The events that are pinned to one scale. No edit of a tempo or a meter can change their order
 // among themselves, so a track never has to be sorted again.
 
-import ../fractions { Fraction }
+import ../fractions { Fraction, is_sum, order }
 
 // Ids are given out in rising order, and settle the order of simultaneous events.
 pub type EventId = distinct Int
 
-// `ids` is sorted by position, and then by id.
 pub type Track { pub readonly positions: Map<EventId, Fraction>, pub readonly ids: List<EventId> }
+  // `ids` has each event once, sorted by position and then by id.
+  claim every id: EventId {
+    @ids.count_of(id) == if @positions.has(id) { 1 } else { 0 }
+  }
+  claim is_in_order(@positions, @ids)
 
-pub fn Track.new() -> Track { Track { positions: Map(), ids: [] } }
+pub fn Track.new() -> Track {
+  claim result.positions.is_empty()
+
+  Track { positions: Map(), ids: [] }
+}
 
 pub fn Track.add(edit self, id: EventId, take position: Fraction) {
-  require not @positions.has(id)
+  proved require not @positions.has(id)
+  claim every other: EventId {
+    @positions.has(other) == (other == id or (old @positions).has(other))
+  }
 
-  @ids.insert(@count_before(@ids, position, id), id)
+  at = @count_before(@ids, position, id)
+  @ids.insert(at, id)
   @positions[id] = position
 }
 
 // Does nothing if the event isn't on this track.
 pub fn Track.remove(edit self, id: EventId) {
+  claim every other: EventId {
+    @positions.has(other) == (other != id and (old @positions).has(other))
+  }
+
   position = @positions.get(id) else return
-  _ = @ids.remove(@count_before(@ids, position, id))
+  at = @count_before(@ids, position, id)
+  prove @ids.find(id) == at
+  _ = @ids.remove(at)
   _ = @positions.swap_remove(id)
 }
 
 // Moves each event that's at or after `start` later by `length`.
 pub fn Track.delay(edit self, start: Fraction, length: Fraction) {
   proved require length.top() >= 0
+  claim every id: EventId { @positions.has(id) == (old @positions).has(id) }
 
-  for id in @ids[@count_before(@ids, start)..] { @positions[id] = @positions[id].add(length) }
+  first = @count_before(@ids, start)
+  spec before = @positions
+  for next in first..@ids.size {
+    invariant every id: EventId { @positions.has(id) == before.has(id) }
+    invariant every i, id in @ids {
+      if first <= i < next {
+        is_sum(@positions[id], before[id], length)
+      } else {
+        identical(@positions[id], before[id])
+      }
+    }
+
+    edit position = @positions[@ids[next]]
+    position = position.add(length)
+  }
 }
 
 // Returns the events that are at or after `start` and before `end`, in order.
 pub fn Track.between(self, start: Fraction, end: Fraction) -> [EventId] {
   from self
+  claim every id: EventId {
+    result.count_of(id) == if @has_between(id, start, end) { 1 } else { 0 }
+  }
 
-  rest = @ids[@count_before(@ids, start)..]
-  rest[..@count_before(rest, end)]
+  low = @count_before(@ids, start)
+  high = max(low, @count_before(@ids, end))
+  prove every i, id in @ids { (low <= i < high) == @has_between(id, start, end) }
+  prove every id: EventId { @ids[low..high].has(id) == @has_between(id, start, end) } by {
+    prove @ids.has(id) == @positions.has(id)
+  }
+
+  @ids[low..high]
 }
 
 // Counts the events in `run`, which is a stretch of `ids`, that come before `position`. Those
 // that are exactly there count only if their ids are below `rival`.
 pub fn Track.count_before(self, run: [EventId], position: Fraction, rival: EventId? = none) -> Int {
-  run.partition_point(id => {
-    side = @positions[id].compare(position)
-    side < 0 or (side == 0 and rival is some(other) and id < other)
-  })
+  claim 0 <= result <= run.size
+  claim if is_in_order(@positions, run) {
+    every i, id in run { (i < result) == precedes(@positions, id, position, rival) }
+  }
+
+  var low = 0, high: Int = run.size
+  while low < high {
+    decreases high - low
+    invariant 0 <= low <= high <= run.size
+    invariant low == 0 or precedes(@positions, run[low - 1], position, rival)
+    invariant high == run.size or not precedes(@positions, run[high], position, rival)
+
+    middle = (low + high) / 2
+    side = @positions[run[middle]].compare(position)
+    if side < 0 or (side == 0 and rival is some(other) and run[middle] < other) {
+      low = middle + 1
+    } else {
+      high = middle
+    }
+  }
+
+  low
+}
+
+pub spec fn Track.has_between(self, id: EventId, start: Fraction, end: Fraction) -> Bool {
+  @positions.get(id) is some(at) and order(at, start) >= 0 and order(at, end) < 0
+}
+
+spec fn precedes(
+  positions: Map<EventId, Fraction>,
+  id: EventId,
+  position: Fraction,
+  rival: EventId?,
+) -> Bool {
+  own = positions.get(id) else return false
+  side = order(own, position)
+  side < 0 or (side == 0 and rival is some(other) and id < other)
+}
+
+spec fn is_in_order(positions: Map<EventId, Fraction>, ids: [EventId]) -> Bool {
+  (every id in ids { positions.has(id) }) and every j, later in ids {
+    every i in 0..j { precedes(positions, ids[i], positions[later], later) }
+  }
 }
