@@ -1,6 +1,7 @@
 // The package's promises, as laws about the calls that a user makes. This file is only here for its
 // proofs, and users can't import it.
 
+import ./fractions { order }
 import ./timeline { EventId, Fraction, Position, Tempo, Timeline }
 
 pub fn beat_survives_round_trip(piece: Timeline<Text>, beat: Fraction) -> Bool {
@@ -48,4 +49,26 @@ pub fn tempo_edit_keeps_pin(
 
   after = pinned_position(piece, id)
   proof_only(identical(before, after))
+}
+
+// Two consecutive windows, with edges on any scales, deliver an event once between them if its time
+// is in their span, and otherwise not at all.
+pub fn consecutive_windows_deliver_once(
+  piece: Timeline<Text>,
+  id: EventId,
+  start: Position,
+  edge: Position,
+  end: Position,
+) -> Bool {
+  claim if succeeds { result }
+
+  (opens, turns, closes) = (piece.seconds_at(start), piece.seconds_at(edge), piece.seconds_at(end))
+  if turns.is_less_than(opens) or closes.is_less_than(turns) { return true }
+
+  first = piece.window(start, edge).map(event => event.id).count(found => found == id)
+  second = piece.window(edge, end).map(event => event.id).count(found => found == id)
+  time = piece.event(id)?.seconds else return first + second == 0
+  prove first == if order(time, opens) >= 0 and order(time, turns) < 0 { 1 } else { 0 }
+  prove second == if order(time, turns) >= 0 and order(time, closes) < 0 { 1 } else { 0 }
+  first + second == if not time.is_less_than(opens) and time.is_less_than(closes) { 1 } else { 0 }
 }

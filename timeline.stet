@@ -34,6 +34,9 @@ pub type Timeline<T: Owned> {
   values: Map<EventId, T>,
   next_id: EventId,
 }
+  claim every id: EventId { @values.has(id) == @schedule.has(id) }
+  claim every id, _ in @values { id < @next_id }
+
   // An edit that's refused changes nothing.
   claim every pub method except [value, remove] {
     if fails { identical(self, old self) }
@@ -69,6 +72,8 @@ pub fn Timeline.bar_at(self, position: Position) -> BarPosition fails Refusal {
 }
 
 fn Timeline.point_at(self, position: Position) -> Point fails Refusal {
+  claim if succeeds { @clock.reads(result.beat, result.seconds) }
+
   Point { beat: @beat_at(position), seconds: @seconds_at(position) }
 }
 
@@ -77,6 +82,10 @@ fn Timeline.point_at(self, position: Position) -> Point fails Refusal {
 // Adds an event, and returns an id that this timeline has never returned before. It's pinned to its
 // time if `at` is in seconds, and to its beat if `at` is a beat or a bar.
 pub fn Timeline.add(edit self, at: Position, take value: T) -> EventId fails Refusal {
+  claim if succeeds {
+    not (old @values).has(result) and identical(@values.get(result), some(old value))
+  }
+
   id = @next_id
   (pin, position) = @pin_for(at)
   @schedule.put(id, pin, position)
@@ -104,6 +113,9 @@ pub fn Timeline.remove(edit self, id: EventId) -> T? {
 }
 
 pub fn Timeline.event(self, id: EventId) -> Event<T>? {
+  claim (result is not none) == @values.has(id)
+  claim if result is some(event) { @schedule.falls_at(@clock, id, event.seconds) }
+
   (pin, point) = try @schedule.locate(@clock, id)
   Event { id, pin, beat: point.beat, seconds: point.seconds, value: @values[id] }
 }
@@ -119,15 +131,22 @@ pub fn Timeline.events(self) -> List<Event<T>> { @describe(@schedule.sequence(@c
 // edge deliver each event once. The two can be on different scales.
 pub fn Timeline.window(self, start: Position, end: Position) -> List<Event<T>> fails Refusal {
   from self
+  claim succeeds or start is :bar(_) or end is :bar(_)
+  claim if succeeds {
+    @schedule.delivers(@clock, result.map(event => event.id), @seconds_at(start), @seconds_at(end))
+  }
 
   @describe(@schedule.window(@clock, @point_at(start), @point_at(end)))
 }
 
 fn Timeline.describe(self, ids: [EventId]) -> List<Event<T>> {
   from self
+  claim result.map(event => event.id) == ids
 
   var events = List<Event<T>>()
-  for id in ids {
+  for done, id in ids {
+    invariant events.map(event => event.id) == ids[..done]
+
     events.push(@event(id) else panic("the schedule lists only its own events"))
   }
 

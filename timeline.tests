@@ -161,3 +161,14 @@ test "bars can be inserted before bar 1, and not in the count-in" {
   _ = piece.insert_bars(1, count: 2)
   expect names(piece.events()) == "cue a b c d"
 }
+
+test "playback delivers each event once while the tempo is changed at the playhead" {
+  var piece = scored_scene(), heard = List<Text>()
+  for frame in 0..40 {
+    (now, next) = (seconds(frame, 4), seconds(frame + 1, 4))
+    _ = piece.set_tempo(now, bpm(60 + frame * 37 % 120))
+    for event in piece.window(now, next) { heard.push(event.value) }
+  }
+
+  expect heard.sorted() == ["a", "b", "c", "cue", "d"] and heard.join(" ") == names(piece.events())
+}

@@ -1,7 +1,7 @@
 // Where each event is pinned. Only that one position is stored, and the other is worked out from
 // the tempo map when it's needed, so a tempo edit has nothing here to update.
 
-import ../fractions { Fraction }
+import ../fractions { Fraction, order }
 import ./scale { Scale }
 import ./track { EventId, Track }
 
@@ -12,11 +12,20 @@ pub type Pin = beat | time
 pub data Point { beat: Fraction, seconds: Fraction }
 
 pub type Schedule { on_beats: Track, on_clock: Track }
+  claim every id: EventId {
+    not (@on_beats.positions.has(id) and @on_clock.positions.has(id))
+  }
 
-pub fn Schedule.new() -> Schedule { Schedule { on_beats: Track.new(), on_clock: Track.new() } }
+pub fn Schedule.new() -> Schedule {
+  claim every id: EventId { not result.has(id) }
+
+  Schedule { on_beats: Track.new(), on_clock: Track.new() }
+}
 
 // Pins an event to a position on one scale, in place of any pin that it had.
 pub fn Schedule.put(edit self, id: EventId, pin: Pin, take position: Fraction) {
+  claim every other: EventId { @has(other) == (other == id or (old self).has(other)) }
+
   @remove(id)
   match pin {
     :beat => @on_beats.add(id, position)
@@ -25,6 +34,8 @@ pub fn Schedule.put(edit self, id: EventId, pin: Pin, take position: Fraction) {
 }
 
 pub fn Schedule.remove(edit self, id: EventId) {
+  claim every other: EventId { @has(other) == (other != id and (old self).has(other)) }
+
   @on_beats.remove(id)
   @on_clock.remove(id)
 }
@@ -32,6 +43,7 @@ pub fn Schedule.remove(edit self, id: EventId) {
 // Makes room for `length` new beats at `start`, by moving the events that are pinned to later ones.
 pub fn Schedule.insert_beats(edit self, start: Fraction, length: Fraction) {
   proved require length.top() >= 0
+  claim every id: EventId { @has(id) == (old self).has(id) }
 
   @on_beats.delay(start, length)
 }
@@ -52,6 +64,9 @@ pub fn Schedule.sequence(self, clock: Scale) -> List<EventId> {
 
 // Returns the events that are at or after `start` and before `end`, in order.
 pub fn Schedule.window(self, clock: Scale, start: Point, end: Point) -> List<EventId> {
+  proved require clock.reads(start.beat, start.seconds), clock.reads(end.beat, end.seconds)
+  claim @delivers(clock, result, start.seconds, end.seconds)
+
   @merge(
     clock,
     @on_beats.between(start.beat, end.beat),
@@ -62,8 +77,17 @@ pub fn Schedule.window(self, clock: Scale, start: Point, end: Point) -> List<Eve
 // Interleaves a stretch of each track. A piece usually has far more notes than timed cues, so only
 // the cues are converted, and each is placed by a binary search.
 fn Schedule.merge(self, clock: Scale, by_beat: [EventId], by_time: [EventId]) -> List<EventId> {
+  claim every id: EventId {
+    result.count_of(id) == by_beat.count_of(id) + by_time.count_of(id)
+  }
+
   var merged = List<EventId>(), rest = by_beat
-  for id in by_time {
+  for done, id in by_time {
+    invariant every other: EventId {
+      merged.count_of(other) + rest.count_of(other)
+        == by_beat.count_of(other) + by_time[..done].count_of(other)
+    }
+
     earlier = @on_beats.count_before(rest, clock.beat_at(@on_clock.positions[id]), id)
     merged.extend(rest[..earlier])
     merged.push(id)
@@ -72,4 +96,31 @@ fn Schedule.merge(self, clock: Scale, by_beat: [EventId], by_time: [EventId]) ->
 
   merged.extend(rest)
   merged
+}
+
+pub spec fn Schedule.has(self, id: EventId) -> Bool {
+  @on_beats.positions.has(id) or @on_clock.positions.has(id)
+}
+
+// Whether an event happens at this time, whichever scale it's pinned to.
+pub spec fn Schedule.falls_at(self, clock: Scale, id: EventId, time: Fraction) -> Bool {
+  (@on_beats.positions.get(id) is some(beat) and clock.reads(beat, time))
+    or identical(@on_clock.positions.get(id), some(time))
+}
+
+// Whether `ids` has each event from the time `start` up to the time `end` once, and nothing else.
+pub spec fn Schedule.delivers(
+  self,
+  clock: Scale,
+  ids: [EventId],
+  start: Fraction,
+  end: Fraction,
+) -> Bool {
+  (every id in ids { @has(id) }) and every id: EventId {
+    every time: Fraction {
+      if @falls_at(clock, id, time) {
+        ids.count_of(id) == if order(time, start) >= 0 and order(time, end) < 0 { 1 } else { 0 }
+      }
+    }
+  }
 }
