@@ -12,9 +12,6 @@ pub proof fn order_is_transitive(a: Fraction, b: Fraction, c: Fraction) {
   claim if order(a, b) <= 0 and order(b, c) <= 0 { order(a, c) == min(order(a, b), order(b, c)) }
 
   prove gap(a, c) * b.bottom() == gap(a, b) * c.bottom() + gap(b, c) * a.bottom()
-  scaling_keeps_sign(gap(a, c), b.bottom())
-  scaling_keeps_sign(gap(a, b), c.bottom())
-  scaling_keeps_sign(gap(b, c), a.bottom())
 }
 
 pub proof fn adding_keeps_order(
@@ -30,11 +27,8 @@ pub proof fn adding_keeps_order(
 
   claim order(x, y) == order(a, b)
 
-  unfold is_sum(x, a, step)
-  unfold is_sum(y, b, step)
   prove gap(x, y) * (a.bottom() * b.bottom() * step.bottom())
     == gap(a, b) * (x.bottom() * y.bottom() * step.bottom())
-  scaling_keeps_sign(gap(x, y), a.bottom() * b.bottom() * step.bottom())
   scaling_keeps_sign(gap(a, b), x.bottom() * y.bottom() * step.bottom())
 }
 
@@ -51,8 +45,6 @@ pub proof fn multiplying_keeps_order(
 
   claim order(x, y) == order(a, b)
 
-  unfold is_product(x, a, rate)
-  unfold is_product(y, b, rate)
   prove gap(x, y) * (a.bottom() * b.bottom() * rate.bottom())
     == gap(a, b) * (x.bottom() * y.bottom() * rate.top())
   scaling_keeps_sign(gap(x, y), a.bottom() * b.bottom() * rate.bottom())
@@ -67,11 +59,7 @@ pub proof fn sum_is_past_its_start(sum: Fraction, step: Fraction, start: Fractio
 
   claim order(sum, start) == step.top().sign()
 
-  unfold is_sum(sum, step, start)
-  unfold is_sum(sum, start, step)
   prove gap(sum, start) * step.bottom() == step.top() * (start.bottom() * sum.bottom())
-  scaling_keeps_sign(gap(sum, start), step.bottom())
-  scaling_keeps_sign(step.top(), start.bottom() * sum.bottom())
 }
 
 pub proof fn multiplying_keeps_sign(product: Fraction, a: Fraction, rate: Fraction) {
@@ -81,14 +69,8 @@ pub proof fn multiplying_keeps_sign(product: Fraction, a: Fraction, rate: Fracti
 
   claim product.top().sign() == a.top().sign()
 
-  unfold is_product(product, a, rate)
   scaling_keeps_sign(product.top(), a.bottom() * rate.bottom())
   scaling_keeps_sign(a.top(), rate.top() * product.bottom())
-}
-
-pub proof fn order_against_zero(a: Fraction, zero: Fraction) {
-  require zero.top() == 0
-  claim order(a, zero) == a.top().sign()
 }
 
 // The numerator of a - b.

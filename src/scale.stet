@@ -92,7 +92,6 @@ pub fn Scale.insert_beats(edit self, beat: Fraction, length: Fraction) {
       or order(@last_change(), later[i].beat) < 0
       or (i > 0 and is_sum(@last_change(), later[i - 1].beat, length))
 
-    prove i == 0 or later[i - 1].leads_to(segment)
     @append(segment.beat.add(length), segment.rate)
   }
 }
@@ -116,6 +115,8 @@ fn Scale.index_at(self, axis: Axis, point: Fraction) -> Int {
   while high - low > 1 {
     decreases high - low
     invariant 0 <= low < high <= @segments.size
+
+    // The point is between the starts of segments `low` and `high`.
     invariant low == 0 or order(@segments[low].start(axis), point) <= 0
     invariant high == @segments.size or order(point, @segments[high].start(axis)) < 0
 

@@ -74,10 +74,6 @@ pub fn Track.between(self, start: Fraction, end: Fraction) -> [EventId] {
 
   low = @count_before(@ids, start)
   high = max(low, @count_before(@ids, end))
-  prove every i, id in @ids { (low <= i < high) == @has_between(id, start, end) }
-  prove every id: EventId { @ids[low..high].has(id) == @has_between(id, start, end) } by {
-    prove @ids.has(id) == @positions.has(id)
-  }
 
   @ids[low..high]
 }
@@ -93,7 +89,6 @@ pub fn Track.count_before(self, run: [EventId], position: Fraction, rival: Event
   var low = 0, high: Int = run.size
   while low < high {
     decreases high - low
-    invariant 0 <= low <= high <= run.size
     invariant low == 0 or precedes(@positions, run[low - 1], position, rival)
     invariant high == run.size or not precedes(@positions, run[high], position, rival)
 

@@ -9,8 +9,6 @@ pub proof fn Scale.keeps_order(self, a: Fraction, x: Fraction, b: Fraction, y: F
 
   claim order(a, b) == order(x, y)
 
-  unfold @reads(a, x)
-  unfold @reads(b, y)
   prove every i in 0..@segments.size {
     every j in 0..@segments.size {
       if @covers(i, a) and @segments[i].reads(a, x) and @covers(j, b) and @segments[j].reads(b, y) {
@@ -18,25 +16,14 @@ pub proof fn Scale.keeps_order(self, a: Fraction, x: Fraction, b: Fraction, y: F
       }
     }
   } by {
-    if i == j { segment_keeps_order(@segments[i], a, x, b, y) }
     if i < j { later_segment_reads_more(self, i, a, x, j, b, y) }
     if j < i { later_segment_reads_more(self, j, b, y, i, a, x) }
   }
 }
 
-proof fn segment_keeps_order(segment: Segment, a: Fraction, x: Fraction, b: Fraction, y: Fraction) {
-  require segment.rate.top() > 0, segment.reads(a, x), segment.reads(b, y)
-  claim order(a, b) == order(x, y)
-
-  unfold segment.reads(a, x)
-  unfold segment.reads(b, y)
-}
-
 proof fn start_agrees(segment: Segment, beat: Fraction, value: Fraction) {
   require segment.rate.top() > 0, segment.reads(beat, value)
   claim order(beat, segment.beat) == order(value, segment.value)
-
-  unfold segment.reads(beat, value)
 }
 
 // A beat and its value are on the same side of each end of their segment.
@@ -47,11 +34,7 @@ proof fn edges_agree(scale: Scale, at: Int, beat: Fraction, value: Fraction) {
     order(beat, next.beat) == order(value, next.value)
   }
 
-  start_agrees(scale.segments[at], beat, value)
-  if scale.segments.get(at + 1) is some(next) {
-    prove scale.segments[at].leads_to(next)
-    segment_keeps_order(scale.segments[at], beat, value, next.beat, next.value)
-  }
+  if scale.segments.get(at + 1) is some(next) { prove scale.segments[at].leads_to(next) }
 }
 
 proof fn starts_ascend(scale: Scale, i: Int, j: Int) {
@@ -79,8 +62,9 @@ proof fn later_segment_reads_more(
   require scale.segments[i].reads(a, x), scale.segments[j].reads(b, y)
   claim order(a, b) < 0 and order(x, y) < 0
 
-  edges_agree(scale, i, a, x)
+  // x is below the end of segment i, which is no higher than the start of segment j, and y isn't
+  // below that.
   edges_agree(scale, j, b, y)
+  edges_agree(scale, i, a, x)
   starts_ascend(scale, i + 1, j)
-  prove order(a, scale.segments[j].beat) < 0 and order(x, scale.segments[j].value) < 0
 }
