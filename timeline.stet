@@ -5,7 +5,7 @@ pub module
 
 part units
 
-import ./fractions { fraction }
+import ./fractions { fraction, is_integer }
 import ./src/meter_map { MeterMap }
 import ./src/refusal
 import ./src/reordering { reordered }
@@ -196,6 +196,10 @@ pub fn Timeline.tempo_changes(self) -> List<TempoChange> {
 // Sets the meter from `at` until the next change, replacing any change that's already there. It's
 // refused unless `at` is a barline, and every later change would still be on one.
 pub fn Timeline.set_meter(edit self, at: Position, meter: Meter) fails Refusal {
+  claim if succeeds {
+    is_integer((old @meters).bars.value_at((old self).beat_at(at)))
+  }
+
   @meters.set(@beat_at(at), meter.beats_per_bar)
 }
 
