@@ -20,3 +20,18 @@ SPEC.md leaves these open. Each has the answer that the package gives today.
 5. After I change a tempo or insert bars, I'm told of every event that changed order with another,
    and of no others.
 6. An edit that's refused changes nothing.
+
+## Other rules
+- Positions before beat 0 are a count-in, in the opening tempo and meter, with bars 0, -1 and so on.
+  It can hold events, but no tempo change, meter change or inserted bar.
+- The opening tempo and meter can be replaced, but not removed.
+- A tempo holds until the next change. A ramp has to be written as many small changes.
+- Tempo and meter changes are pinned to their beats, even if they were placed by a time or a bar.
+- A change that repeats the tempo or meter before it is kept, and so limits later edits to that one.
+- To bar a passage afresh ahead of another meter change, go by way of short bars that fit both ways.
+- Inserted bars take the meter and the opening tempo of the bar that they come before. A change on
+  that very barline stays there.
+- A bar's offset has to be inside that bar, and a bar's number has to fit in 64 bits.
+- A window that ends at or before its start is empty.
+- A moved event keeps its id, and so its turn among simultaneous events.
+- Events that become simultaneous, or stop being so, are reported only if their listing changes.
