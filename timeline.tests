@@ -10,6 +10,7 @@ expect bpm(each(0, -60)) fails :tempo_not_positive
 expect Tempo.new(fraction(each(0, -1))) fails :tempo_not_positive
 expect bars_of(each(0, -4)) fails :meter_not_positive
 expect Tempo.new(fraction(24, 37)) == bpm(185, 2)
+expect "{beat(9, 2)}, {bar(3, 1, 2)}, {seconds(5, 2)}" == "beat 9/2, bar 3 + 1/2, 5/2 s"
 
 test "a point converts from any scale to any other" {
   point = each(beat(25, 2), bar(4, 3, 2), seconds(7))
@@ -37,6 +38,42 @@ test "a meter change in the middle of a bar is refused, however it's addressed" 
   expect piece.set_meter(each(beat(12), bar(3, 1), seconds(5)), bars_of(2)) fails :mid_bar(_)
   expect piece.meter_changes().map(change => "{change.beat}: {change.meter}")
     == ["0: 4 to a bar", "8: 3 to a bar"]
+}
+
+// The model in tests/ can only edit the maps on half beats.
+test "a tempo change can be set and removed at a time that's on no simple beat" {
+  var piece = song()
+  _ = piece.set_tempo(seconds(1, 7), bpm(60))
+  expect piece.tempo_changes()[1].beat == fraction(2, 7)
+  expect piece.seconds_at(beat(1)) == fraction(6, 7)
+  expect piece.remove_tempo_change(seconds(1, 7)) is not none and piece == song()
+}
+
+test "every call that takes a position refuses an offset that's outside its bar" {
+  var piece = song()
+  id = piece.add(beat(0), "chord")
+  (before, outside) = (copy piece, each(bar(3, 3), bar(2, -1), bar(0, 4)))
+  expect piece.beat_at(outside) fails :outside_bar
+  expect piece.bar_at(outside) fails :outside_bar
+  expect piece.seconds_at(outside) fails :outside_bar
+  expect piece.tempo_at(outside) fails :outside_bar
+  expect piece.meter_at(outside) fails :outside_bar
+  expect piece.window(outside, bar(9)) fails :outside_bar
+  expect piece.window(bar(-9), outside) fails :outside_bar
+  expect piece.add(outside, "other") fails :outside_bar
+  expect piece.move(id, outside) fails :outside_bar
+  expect piece.set_tempo(outside, bpm(60)) fails :outside_bar
+  expect piece.remove_tempo_change(outside) fails :outside_bar
+  expect piece.set_meter(outside, bars_of(2)) fails :outside_bar
+  expect piece.remove_meter_change(outside) fails :outside_bar
+  expect piece == before
+}
+
+test "a refusal names the beat of the meter change that's in the way" {
+  var piece = song()
+  var message = ""
+  piece.set_meter(bar(1), bars_of(3)) catch refusal { message = "{refusal}" }
+  expect message == "the meter change at beat 8 would be left inside a bar"
 }
 
 test "a long accelerando stays exact" {

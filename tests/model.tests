@@ -2,7 +2,9 @@
 // numbers, walks from the start for every answer, and compares each pair of events.
 
 import random
-import timeline { EventId, Position, Reordered, Timeline, bar, bars_of, beat, bpm, seconds }
+import timeline { EventId, Position, Refusal, Reordered, Timeline }
+import timeline { bar, bars_of, beat, bpm, seconds }
+import timeline/fractions { fraction }
 
 // A tick is half a beat, and a frame is a sixth of a second. The ranges are small, so that events
 // often tie and edits often meet.
@@ -10,34 +12,24 @@ type Tick = Int where -2 <= it <= 24
 type Frame = Int where -4 <= it <= 60
 type Length = Int where 1 <= it <= 6
 type Few = Int where 0 <= it <= 4
-type Spot = tick(Tick) | frame(Frame)
+type Spot = tick(Tick, Spelling) | frame(Frame)
+
+// The scale that a tick is given on, when it's passed to the package.
+type Spelling = as_beat | as_bar | as_seconds
 
 type Step =
   | add(Spot)
   | move(u8, Spot)
   | remove(u8)
-  | set_tempo(Tick, Length)
-  | remove_tempo(Tick)
-  | set_meter(Tick, Length)
-  | remove_meter(Tick)
+  | set_tempo(Tick, Spelling, Length)
+  | remove_tempo(Tick, Spelling)
+  | set_meter(Tick, Spelling, Length)
+  | remove_meter(Tick, Spelling)
   | insert_bars(Few, Few)
   | window(Spot, Spot)
 
-fn Spot.position(self) -> Position {
-  match self {
-    :tick(tick) => beat(tick, 2)
-    :frame(frame) => seconds(frame, 6)
-  }
-}
-
-data Mark { id: EventId, is_timed: Bool, at: Int }
-
-fn mark_at(id: EventId, spot: Spot) -> Mark {
-  match spot {
-    :tick(at) => Mark { id, is_timed: false, at }
-    :frame(at) => Mark { id, is_timed: true, at }
-  }
-}
+// `at` is a frame if the mark is timed, and otherwise a tick.
+data Mark { id: EventId, value: Int, is_timed: Bool, at: Int }
 
 // Both maps are keyed by the tick of each change. Marks are in the order that they were added.
 data Model { frames_per_tick: Map<Int, Int>, ticks_per_bar: Map<Int, Int>, marks: List<Mark> = [] }
@@ -59,11 +51,38 @@ fn bar_of(ticks_per_bar: Map<Int, Int>, tick: Int) -> (Int, Int) {
   (number, tick - barline)
 }
 
-fn Model.frame_of(self, mark: Mark) -> Int {
-  if mark.is_timed { return mark.at }
-  var frame = min(mark.at, 0) * @frames_per_tick[0]
-  for tick in 0..mark.at { frame += in_force(@frames_per_tick, tick) }
+fn Model.frame_at(self, tick: Int) -> Int {
+  var frame = min(tick, 0) * @frames_per_tick[0]
+  for earlier in 0..tick { frame += in_force(@frames_per_tick, earlier) }
   frame
+}
+
+fn Model.frame_of(self, mark: Mark) -> Int {
+  if mark.is_timed { mark.at } else { @frame_at(mark.at) }
+}
+
+fn Model.spell(self, tick: Int, spelling: Spelling) -> Position {
+  (number, offset) = bar_of(@ticks_per_bar, tick)
+  match spelling {
+    :as_beat => beat(tick, 2)
+    :as_bar => bar(number, offset, 2)
+    :as_seconds => seconds(@frame_at(tick), 6)
+  }
+}
+
+fn Model.position(self, spot: Spot) -> Position {
+  match spot {
+    :tick(tick, spelling) => @spell(tick, spelling)
+    :frame(frame) => seconds(frame, 6)
+  }
+}
+
+fn Model.mark_at(self, spot: Spot, id: EventId = 0, value: Int = 0) -> Mark {
+  match spot {
+    :tick(tick, :as_beat | :as_bar) => Mark { id, value, is_timed: false, at: tick }
+    :tick(tick, :as_seconds) => Mark { id, value, is_timed: true, at: @frame_at(tick) }
+    :frame(frame) => Mark { id, value, is_timed: true, at: frame }
+  }
 }
 
 fn Model.listing(self) -> List<Mark> { @marks.sorted_by(mark => @frame_of(mark)) }
@@ -83,11 +102,21 @@ fn Model.report_since(self, before: [EventId]) -> List<Reordered> {
   report
 }
 
-// Returns false, and changes nothing, if a change would be in the middle of a bar.
-fn Model.adopt_meters(edit self, take meters: Map<Int, Int>) -> Bool {
-  if meters.any((tick, _) => tick < 0 or bar_of(meters, tick).1 != 0) { return false }
+// Takes the meters that an edit at `edited` would leave, or else returns why that's refused.
+fn Model.adopt_meters(edit self, take meters: Map<Int, Int>, edited: Int) -> Refusal? {
+  if meters.any((tick, _) => tick < 0) { return some(:before_start) }
+  if meters.keys().filter(tick => bar_of(meters, tick).1 != 0).min() is some(tick) {
+    at = fraction(tick, 2)
+    return some(if tick == edited { :mid_bar(at) } else { :strands_meter_change(at) })
+  }
+
   @ticks_per_bar = meters
-  true
+  none
+}
+
+fn refusal_of(call: fn() fails Refusal) -> Refusal? {
+  call() catch refusal { return refusal }
+  none
 }
 
 fn delayed(changes: Map<Int, Int>, after: Int, ticks: Int) -> Map<Int, Int> {
@@ -105,44 +134,50 @@ fn Model.insert_bars(edit self, before: Int, count: Int) {
   }
 }
 
-fn take_step(edit piece: Timeline<()>, edit model: Model, step: Step) {
+fn take_step(edit piece: Timeline<Int>, edit model: Model, step: Step, value: Int) {
   before = model.order()
   match step {
-    :add(spot) => model.marks.push(mark_at(piece.add(spot.position(), ()), spot))
+    :add(spot) => {
+      id = piece.add(model.position(spot), value)
+      model.marks.push(model.mark_at(spot, id, value))
+    }
     :move(pick, spot) => if model.marks.size > 0 {
-      edit mark = model.marks[Int(pick) % model.marks.size]
-      mark = mark_at(mark.id, spot)
-      expect piece.move(mark.id, spot.position())
+      index = Int(pick) % model.marks.size
+      mark = model.marks[index]
+      expect piece.move(mark.id, model.position(spot))
+      model.marks[index] = model.mark_at(spot, mark.id, mark.value)
     }
     :remove(pick) => if model.marks.size > 0 {
       mark = model.marks.remove(Int(pick) % model.marks.size)
-      expect piece.remove(mark.id) is not none
+      expect piece.remove(mark.id) == mark.value
     }
-    :set_tempo(tick, frames) if tick < 0 => {
-      expect piece.set_tempo(beat(tick, 2), bpm(180, frames)) fails :before_start
+    :set_tempo(tick, spelling, frames) if tick < 0 => {
+      expect piece.set_tempo(model.spell(tick, spelling), bpm(180, frames)) fails :before_start
     }
-    :set_tempo(tick, frames) => {
+    :set_tempo(tick, spelling, frames) => {
+      report = piece.set_tempo(model.spell(tick, spelling), bpm(180, frames))
       model.frames_per_tick[tick] = frames
-      expect piece.set_tempo(beat(tick, 2), bpm(180, frames)) == model.report_since(before)
+      expect report == model.report_since(before)
     }
-    :remove_tempo(tick) => {
+    :remove_tempo(tick, spelling) => {
+      report = piece.remove_tempo_change(model.spell(tick, spelling))
       is_there = tick > 0 and model.frames_per_tick.swap_remove(tick) is not none
-      report = piece.remove_tempo_change(beat(tick, 2))
       expect if is_there { report == model.report_since(before) } else { report is none }
     }
-    :set_meter(tick, ticks) => {
+    :set_meter(tick, spelling, ticks) => {
+      (at, meter) = (model.spell(tick, spelling), bars_of(ticks, 2))
       var meters = model.ticks_per_bar
       meters[tick] = ticks
-      is_allowed = model.adopt_meters(meters)
-      expect (piece.set_meter(beat(tick, 2), bars_of(ticks, 2)) succeeds) == is_allowed
+      expect refusal_of(() => piece.set_meter(at, meter)) == model.adopt_meters(meters, tick)
     }
-    :remove_meter(tick) => {
+    :remove_meter(tick, spelling) => {
+      at = model.spell(tick, spelling)
       var meters = model.ticks_per_bar
       is_there = tick > 0 and meters.swap_remove(tick) is not none
-      if model.adopt_meters(meters) {
-        expect piece.remove_meter_change(beat(tick, 2)) == is_there
+      if model.adopt_meters(meters, tick) is some(refusal) {
+        expect refusal_of(() => { _ = piece.remove_meter_change(at) }) == refusal
       } else {
-        expect piece.remove_meter_change(beat(tick, 2)) fails :strands_meter_change(_)
+        expect piece.remove_meter_change(at) == is_there
       }
     }
     :insert_bars(0, count) => { expect piece.insert_bars(0, count) fails :before_start }
@@ -151,64 +186,80 @@ fn take_step(edit piece: Timeline<()>, edit model: Model, step: Step) {
       expect piece.insert_bars(number, count) == model.report_since(before)
     }
     :window(start, end) => {
-      (low, high) = (model.frame_of(mark_at(0, start)), model.frame_of(mark_at(0, end)))
+      (low, high) = (model.frame_of(model.mark_at(start)), model.frame_of(model.mark_at(end)))
       inside = model.listing().filter(mark => low <= model.frame_of(mark) < high)
-      delivered = piece.window(start.position(), end.position())
+      delivered = piece.window(model.position(start), model.position(end))
       expect delivered.map(event => event.id) == inside.map(mark => mark.id)
     }
   }
 }
 
-fn expect_same_events(piece: Timeline<()>, model: Model) {
+fn expect_same_events(piece: Timeline<Int>, model: Model) {
   events = piece.events()
   expect events.size == model.marks.size and piece.size() == model.marks.size
   for index, mark in model.listing() {
     event = events[index]
     expect event.id == mark.id and (event.pin == :time) == mark.is_timed
+    expect event.value == mark.value
     expect seconds(model.frame_of(mark), 6) == :seconds(event.seconds)
     expect piece.seconds_at(:beat(event.beat)) == event.seconds
   }
 }
 
-fn expect_same_maps(piece: Timeline<()>, model: Model) {
+fn expect_same_changes(piece: Timeline<Int>, model: Model) {
+  (tempos, meters) = (model.frames_per_tick, model.ticks_per_bar)
+  expect piece.tempo_changes().map(change => (change.beat, change.tempo))
+    == tempos.keys().sorted().map(tick => (fraction(tick, 2), bpm(180, tempos[tick])))
+  expect piece.meter_changes().map(change => (change.beat, change.meter))
+    == meters.keys().sorted().map(tick => (fraction(tick, 2), bars_of(meters[tick], 2)))
+}
+
+fn expect_same_readings(piece: Timeline<Int>, model: Model) {
   for tick in -3..40 {
-    time = seconds(model.frame_of(Mark { id: 0, is_timed: false, at: tick }), 6)
-    (number, offset) = bar_of(model.ticks_per_bar, tick)
-    expect beat(tick, 2) == :beat(piece.beat_at(time))
-    expect bar(number, offset, 2) == :bar(piece.bar_at(beat(tick, 2)))
-    expect time == :seconds(piece.seconds_at(bar(number, offset, 2)))
+    for spelling in Spelling.all {
+      at = model.spell(tick, spelling)
+      expect model.spell(tick, :as_beat) == :beat(piece.beat_at(at))
+      expect model.spell(tick, :as_bar) == :bar(piece.bar_at(at))
+      expect model.spell(tick, :as_seconds) == :seconds(piece.seconds_at(at))
+      expect piece.tempo_at(at) == bpm(180, in_force(model.frames_per_tick, tick))
+      expect piece.meter_at(at) == bars_of(in_force(model.ticks_per_bar, tick), 2)
+    }
   }
 }
 
 fn compare_with_model(steps: [Step]) {
-  var piece = Timeline<()>.new(bpm(90), bars_of(2))
+  var piece = Timeline<Int>.new(bpm(90), bars_of(2))
   var model = Model {
     frames_per_tick: Map.of_pairs([(0, 2)]),
     ticks_per_bar: Map.of_pairs([(0, 4)]),
   }
 
-  for step in steps {
-    take_step(edit piece, edit model, step)
+  for index, step in steps {
+    take_step(edit piece, edit model, step, value: index)
     expect_same_events(piece, model)
+    expect_same_changes(piece, model)
   }
 
-  expect_same_maps(piece, model)
+  expect_same_readings(piece, model)
 }
 
 test "a timeline agrees with the model" (steps: List<Step>) { compare_with_model(steps) }
 
+fn random_spelling(edit rng: random.Rng) -> Spelling { Spelling.all[rng.below(3)] }
+
 fn random_spot(edit rng: random.Rng) -> Spot {
-  if rng.below(2) == 0 { :tick(rng.below(27) - 2) } else { :frame(rng.below(65) - 4) }
+  if rng.below(3) == 0 { return :frame(rng.below(65) - 4) }
+  :tick(rng.below(27) - 2, random_spelling(edit rng))
 }
 
 fn random_step(edit rng: random.Rng) -> Step {
   match rng.below(14) {
     0 => :move(u8(rng.below(256)), random_spot(edit rng))
     1 => :remove(u8(rng.below(256)))
-    2 | 3 => :set_tempo(rng.below(12), rng.below(6) + 1)
-    4 => :remove_tempo(rng.below(12))
-    5 | 6 => :set_meter(2 * rng.below(9), rng.below(6) + 1)
-    7 => :remove_meter(2 * rng.below(9))
+    2 | 3 => :set_tempo(rng.below(12), random_spelling(edit rng), rng.below(6) + 1)
+    4 => :remove_tempo(rng.below(12), random_spelling(edit rng))
+    5 | 6 => :set_meter(2 * rng.below(9), random_spelling(edit rng), rng.below(6) + 1)
+    7 => :remove_meter(2 * rng.below(9), random_spelling(edit rng))
     8 => :insert_bars(rng.below(5), rng.below(3))
     9 | 10 => :window(random_spot(edit rng), random_spot(edit rng))
     else => :add(random_spot(edit rng))
