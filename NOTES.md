@@ -9,13 +9,15 @@ SPEC.md leaves these open. Each has the answer that the package gives today.
   the barline move with their music, as do later tempo and meter changes. Time-pinned events stay.
 - **What if a meter edit would leave a later meter change in the middle of a bar?** It's refused
   too. The alternative is to slide that change off the music that it was written for.
-- **Do consecutive windows deliver each event once if the map is edited between them?** Only if
-  the edit is at or after the edge that they share. An earlier edit can carry events across it.
+- **Do consecutive windows deliver each event once if the timeline is edited between them?** Only
+  for the edits that README.md lists as safe. The others aren't refused, since a timeline doesn't
+  know where playback is. One of them is setting the opening tempo during a count-in.
 
 ## Rules that always hold
 1. A beat that I convert to a time and back is exactly the beat that I started with.
 2. Changing a tempo never alters a beat-pinned event's beat or a time-pinned event's time.
-3. Consecutive windows give me each event once: none twice, and none skipped.
+3. Consecutive windows give me each event once: none twice, and none skipped. That still holds if I
+   make safe edits between them.
 4. The meter never changes in the middle of a bar.
 5. After I change a tempo or insert bars, I'm told of every event that changed order with another,
    and of no others.

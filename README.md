@@ -58,12 +58,27 @@ each event that changed order with another, with its old and new index in `event
 refused fails with a `Refusal`. A denominator below 1, a negative count of bars or a division by
 zero is the caller's bug, and panics.
 
-During playback, edit at or after the end of the last window. An earlier edit can carry events
-across that edge, so that the next window repeats or skips them.
-
 Conversions and windows use binary searches. A report compares the order of all the events, so load
 a tempo map before its events. With 110,000 events and 1,000 tempos, a short window took 6 to 20
 microseconds, and a tempo change 0.1 to 0.2 seconds (test/large_piece.stet).
+
+## Editing during playback
+
+Start each window at the position where the last one ended, which is their *edge*. The edits in
+this table are safe between the two. Any other can carry events across the edge, so that the next
+window repeats or skips them.
+
+| Edit | Is safe |
+|-|-|
+| `add`, `remove_tempo_change`, `insert_bars` | At or after the edge. |
+| `set_tempo` | At or after the edge, but not at beat 0 while the edge is before beat 0. |
+| `remove_meter_change` | At or after the edge. If the edge isn't given as a bar, anywhere. |
+| `set_meter` | Where `set_tempo` is. If the edge isn't given as a bar, anywhere. |
+| `move` | If the event stays on its side of the edge. The edge itself is on the later side. |
+| `remove`, or changing a `value` | Always. |
+
+Beat 0 is the exception because the opening tempo and meter also reach back through the count-in.
+Set them before playback starts, or once the edge has reached beat 0.
 
 ## What's proved
 

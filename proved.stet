@@ -2,7 +2,7 @@
 // proofs, and users can't import it.
 
 import ./fractions { order }
-import ./timeline { EventId, Fraction, Position, Tempo, Timeline }
+import ./timeline { EventId, Fraction, Meter, Position, Tempo, Timeline, bar }
 
 pub fn beat_survives_round_trip(piece: Timeline<Text>, beat: Fraction) -> Bool {
   claim succeeds and result
@@ -71,4 +71,59 @@ pub fn consecutive_windows_deliver_once(
   prove first == if order(time, opens) >= 0 and order(time, turns) < 0 { 1 } else { 0 }
   prove second == if order(time, turns) >= 0 and order(time, closes) < 0 { 1 } else { 0 }
   first + second == if not time.is_less_than(opens) and time.is_less_than(closes) { 1 } else { 0 }
+}
+
+// Each call that can change where an event or a position falls.
+pub type Edit =
+  | add(Position)
+  | move(EventId, Position)
+  | remove(EventId)
+  | set_tempo(Position, Tempo)
+  | remove_tempo_change(Position)
+  | set_meter(Position, Meter)
+  | remove_meter_change(Position)
+  | insert_bars(Int, Size)
+
+fn apply(edit piece: Timeline<Text>, change: Edit) {
+  match change {
+    :add(at) => _ = piece.add(at, "")
+    :move(id, to) => _ = piece.move(id, to)
+    :remove(id) => _ = piece.remove(id)
+    :set_tempo(at, tempo) => _ = piece.set_tempo(at, tempo)
+    :remove_tempo_change(at) => _ = piece.remove_tempo_change(at)
+    :set_meter(at, meter) => piece.set_meter(at, meter)
+    :remove_meter_change(at) => _ = piece.remove_meter_change(at)
+    :insert_bars(before, count) => _ = piece.insert_bars(before, count)
+  }
+}
+
+// README.md's table of the edits that are safe between two windows that meet at `edge`.
+fn is_safe(piece: Timeline<Text>, edge: Position, change: Edit) -> Bool {
+  match change {
+    :add(at) | :remove_tempo_change(at) => not is_before(piece, at, edge)
+    :move(id, to) => {
+      event = piece.event(id) else return true
+      is_before(piece, :seconds(event.seconds), edge) == is_before(piece, to, edge)
+    }
+    :remove(_) => true
+    :set_tempo(at, _) => not is_before(piece, at, edge) and not alters_count_in(piece, at, edge)
+    :set_meter(at, _) => edge is not :bar(_)
+      or (not is_before(piece, at, edge) and not alters_count_in(piece, at, edge))
+    :remove_meter_change(at) => edge is not :bar(_) or not is_before(piece, at, edge)
+    :insert_bars(before, _) => not is_before(piece, bar(before), edge)
+  }
+}
+
+fn is_before(piece: Timeline<Text>, at: Position, edge: Position) -> Bool {
+  piece.seconds_at(at).is_less_than(piece.seconds_at(edge))
+}
+
+// Whether `at` is beat 0, whose tempo and meter reach back to an edge in the count-in.
+fn alters_count_in(piece: Timeline<Text>, at: Position, edge: Position) -> Bool {
+  is_counting_in = match edge {
+    :bar(place) => place.number < 1
+    :beat(number) | :seconds(number) => number.sign() < 0
+  }
+
+  is_counting_in and piece.beat_at(at).sign() == 0
 }

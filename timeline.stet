@@ -128,7 +128,8 @@ pub fn Timeline.size(self) -> Size { @values.size }
 pub fn Timeline.events(self) -> List<Event<T>> { @describe(@schedule.sequence(@clock)) }
 
 // Returns the events that are at or after `start` and before `end`, so that windows which share an
-// edge deliver each event once. The two can be on different scales.
+// edge deliver each event once. The two can be on different scales. README.md lists the edits that
+// are safe between such windows.
 pub fn Timeline.window(self, start: Position, end: Position) -> List<Event<T>> fails Refusal {
   from self
   claim succeeds or start is :bar(_) or end is :bar(_)
@@ -156,7 +157,8 @@ fn Timeline.describe(self, ids: [EventId]) -> List<Event<T>> {
 // The tempo map. A change stays on its beat, whichever scale its position was given on.
 
 // Sets the tempo from `at` until the next change, replacing any change that's already there.
-// Returns the events that now fall in a different order.
+// At beat 0, it sets the count-in's tempo too. Returns the events that now fall in a different
+// order.
 pub fn Timeline.set_tempo(edit self, at: Position, tempo: Tempo) -> List<Reordered> fails Refusal {
   claim identical(@schedule, old @schedule)
   claim if at is :beat(number) { fails == (number.top() < 0) }

@@ -1,0 +1,74 @@
+// Checks that `is_safe` is right in both directions: the edits that it allows do no harm, and it
+// rules out no kind of edit that's always harmless.
+
+import ./timeline { bars_of, beat, bpm, seconds }
+
+// Plays up to `edge`, makes the edit and plays on. Returns the ids that were delivered.
+fn play_across(edit piece: Timeline<Text>, edge: Position, change: Edit) -> List<EventId> {
+  first = piece.window(seconds(-99), edge).map(event => event.id)
+  apply(edit piece, change) catch _ {}
+
+  // If a meter edit has left the edge outside its bar, playback can't go on.
+  second = piece.window(edge, seconds(99)).map(event => event.id) catch :outside_bar { [] }
+  first + second
+}
+
+test "a new opening tempo repeats or skips an event in the count-in" {
+  (at, edge, tempo, times) = each((-2, seconds(-1, 2), 480, 2), (-1, seconds(-3, 4), 60, 0))
+  var piece = Timeline<Text>.new(bpm(120), bars_of(4))
+  id = piece.add(beat(at), "click")
+  change = Edit.set_tempo(beat(0), bpm(tempo))
+  expect not is_safe(piece, edge, change)
+  expect play_across(edit piece, edge, change) == List.filled(times, id)
+}
+
+// It has an event of each pin on every beat and just before it, so that no shift of an edge goes
+// unnoticed.
+fn crowded_piece() -> Timeline<Text> {
+  var piece = Timeline<Text>.new(bpm(120), bars_of(2))
+  _ = piece.set_tempo(beat(3), bpm(40))
+  piece.set_meter(beat(4), bars_of(1))
+  for number in -3..=7 {
+    for at in [beat(100 * number - 1, 100), beat(number)] {
+      _ = piece.add(at, "note")
+      _ = piece.add(:seconds(piece.seconds_at(at)), "cue")
+    }
+  }
+
+  piece
+}
+
+fn spellings(piece: Timeline<Text>, number: Int) -> List<Position> {
+  at = beat(number)
+  [at, :bar(piece.bar_at(at)), :seconds(piece.seconds_at(at))]
+}
+
+fn edits_at(piece: Timeline<Text>, at: Position) -> List<Edit> {
+  here = piece.window(at, seconds(99)).map(event => event.id)
+  [
+    :add(at),
+    :move(piece.events()[0].id, at),
+    :move(here[here.size - 1], at),
+    :move(here[0], beat(1)),
+    :remove(here[0]),
+    :set_tempo(at, bpm(20)),
+    :set_tempo(at, bpm(480)),
+    :remove_tempo_change(at),
+    :set_meter(at, bars_of(1, 2)),
+    :remove_meter_change(at),
+    :insert_bars(piece.bar_at(at).number, 1),
+  ]
+}
+
+test "windows deliver each event once across an edit exactly when it's safe" {
+  original = crowded_piece()
+  edge = each(spellings(original, each(-2..=6)))
+  for number in -1..=5 {
+    for change in spellings(original, number).flat_map(at => edits_at(original, at)) {
+      var piece = copy original
+      heard = play_across(edit piece, edge, change)
+      is_once = piece.events().all(event => heard.count(id => id == event.id) == 1)
+      expect is_once == (is_safe(original, edge, change) or piece == original)
+    }
+  }
+}
