@@ -1,8 +1,8 @@
 // The package's promises, as laws about the calls that a user makes. This file is only here for its
 // proofs, and users can't import it.
 
-import ./fractions { order }
-import ./timeline { EventId, Fraction, Meter, Position, Tempo, Timeline, bar }
+import ./fractions { fraction, is_sum, order }
+import ./timeline { EventId, Fraction, Meter, Pin, Position, Tempo, Timeline, bar }
 
 pub fn beat_survives_round_trip(piece: Timeline<Text>, beat: Fraction) -> Bool {
   claim succeeds and result
@@ -49,6 +49,110 @@ pub fn tempo_edit_keeps_pin(
 
   after = pinned_position(piece, id)
   proof_only(identical(before, after))
+}
+
+// An event's pin, beat and time.
+fn place_of(piece: Timeline<Text>, id: EventId) -> (Pin, Fraction, Fraction)? {
+  event = try piece.event(id)
+  (event.pin, event.beat, event.seconds)
+}
+
+// With no meter, this removes the change at `at`.
+pub fn meter_edit_moves_no_event(
+  edit piece: Timeline<Text>,
+  at: Position,
+  meter: Meter?,
+  id: EventId,
+) -> ProofOnly<Bool> {
+  claim if succeeds { result }
+
+  before = place_of(piece, id)
+  match meter {
+    some(new_meter) => piece.set_meter(at, new_meter)
+    none => _ = piece.remove_meter_change(at)
+  }
+
+  after = place_of(piece, id)
+  proof_only(identical(before, after))
+}
+
+// An event that's pinned to a beat from the barline on moves by the length of the new bars. Every
+// other event stays where it's pinned.
+pub fn inserted_bars_move_only_later_music(
+  edit piece: Timeline<Text>,
+  number: Int,
+  count: Size,
+  id: EventId,
+) -> ProofOnly<Bool> {
+  claim fails == (number < 1)
+  claim if succeeds { result }
+
+  barline = piece.beat_at(bar(number))
+  length = fraction(count).mul(piece.meter_at(bar(number)).beats_per_bar)
+  before = pinned_position(piece, id)
+  _ = piece.insert_bars(number, count)
+  after = pinned_position(piece, id)
+
+  prove (before is none) == (after is none)
+  prove if before is some(:seconds(_)) { identical(before, after) }
+  prove if before is some(:beat(_)) { after is some(:beat(_)) }
+  prove if before is some(:beat(was)) and order(was, barline) < 0 { identical(before, after) }
+  if before is some(:beat(was)) and not was.is_less_than(barline) {
+    return proof_only(after is some(:beat(now)) and is_sum(now, was, length))
+  }
+
+  proof_only(identical(before, after))
+}
+
+// The pin that a caller asks for by giving `at`.
+fn asked_pin(piece: Timeline<Text>, at: Position) -> Position {
+  if at is :seconds(_) { at } else { :beat(piece.beat_at(at)) }
+}
+
+pub fn add_pins_only_its_event(
+  edit piece: Timeline<Text>,
+  at: Position,
+  id: EventId,
+) -> ProofOnly<Bool> {
+  claim succeeds or at is :bar(_)
+  claim if succeeds { result }
+
+  (before, asked) = (pinned_position(piece, id), asked_pin(piece, at))
+  is_new = piece.add(at, "") == id
+  after = pinned_position(piece, id)
+  proof_only(
+    if is_new { before is none and identical(after, some(asked)) } else { identical(after, before) }
+  )
+}
+
+pub fn move_pins_only_its_event(
+  edit piece: Timeline<Text>,
+  moved: EventId,
+  to: Position,
+  id: EventId,
+) -> ProofOnly<Bool> {
+  claim succeeds or to is :bar(_)
+  claim if succeeds { result }
+
+  (before, asked) = (pinned_position(piece, id), asked_pin(piece, to))
+  _ = piece.move(moved, to)
+  after = pinned_position(piece, id)
+  proof_only(
+    identical(after, if id == moved and before is not none { some(asked) } else { before })
+  )
+}
+
+pub fn remove_takes_only_its_event(
+  edit piece: Timeline<Text>,
+  removed: EventId,
+  id: EventId,
+) -> ProofOnly<Bool> {
+  claim result
+
+  before = pinned_position(piece, id)
+  _ = piece.remove(removed)
+  after = pinned_position(piece, id)
+  proof_only(if id == removed { after is none } else { identical(after, before) })
 }
 
 // Two consecutive windows, with edges on any scales, deliver an event once between them if its time

@@ -115,6 +115,9 @@ pub fn Timeline.remove(edit self, id: EventId) -> T? {
 pub fn Timeline.event(self, id: EventId) -> Event<T>? {
   claim (result is not none) == @values.has(id)
   claim if result is some(event) { @schedule.falls_at(@clock, id, event.seconds) }
+  claim if result is some(event) {
+    @schedule.pins(id, event.pin, if event.pin is :beat { event.beat } else { event.seconds })
+  }
 
   (pin, point) = try @schedule.locate(@clock, id)
   Event { id, pin, beat: point.beat, seconds: point.seconds, value: @values[id] }
@@ -202,12 +205,16 @@ pub fn Timeline.set_meter(edit self, at: Position, meter: Meter) fails Refusal {
     is_integer((old @meters).bars.value_at((old self).beat_at(at)))
   }
 
+  claim identical(self, Timeline { ..old self, meters: @meters })
+
   @meters.set(@beat_at(at), meter.beats_per_bar)
 }
 
 // Lets the meter before `at` carry on. Returns false if no change is there, as at beat 0. It's
 // refused unless every later change would still be on a barline.
 pub fn Timeline.remove_meter_change(edit self, at: Position) -> Bool fails Refusal {
+  claim identical(self, Timeline { ..old self, meters: @meters })
+
   @meters.remove(@beat_at(at))
 }
 
@@ -229,9 +236,16 @@ pub fn Timeline.meter_changes(self) -> List<MeterChange> {
 // order.
 pub fn Timeline.insert_bars(edit self, before: Int, count: Size = 1) -> List<Reordered>
     fails Refusal {
+  claim fails == (before < 1)
+  claim if succeeds {
+    start = (old self).beat_at(bar(before))
+    added = fraction(count).mul((old self).meter_at(bar(before)).beats_per_bar)
+    @schedule.has_made_room(old @schedule, start, added)
+  }
+
   if before < 1 { fail :before_start }
-  barline = @meters.barline(before)
-  length = fraction(count).mul(@meters.beats_per_bar(barline))
+  barline = @beat_at(bar(before))
+  length = fraction(count).mul(@meter_at(bar(before)).beats_per_bar)
 
   old_order = @schedule.sequence(@clock)
   @meters.insert_beats(barline, length)

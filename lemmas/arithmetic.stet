@@ -14,6 +14,14 @@ pub proof fn order_is_transitive(a: Fraction, b: Fraction, c: Fraction) {
   prove gap(a, c) * b.bottom() == gap(a, b) * c.bottom() + gap(b, c) * a.bottom()
 }
 
+pub proof fn order_follows_signs(a: Fraction, b: Fraction) {
+  about order(a, b)
+  claim if a.top() <= 0 <= b.top() { order(a, b) == (a.top() - b.top()).sign() }
+
+  scaling_keeps_sign(a.top(), b.bottom())
+  scaling_keeps_sign(b.top(), a.bottom())
+}
+
 pub proof fn adding_keeps_order(
   a: Fraction,
   b: Fraction,

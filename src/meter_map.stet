@@ -32,6 +32,8 @@ pub fn MeterMap.bar_at(self, beat: Fraction) -> BarPosition fails Refusal {
 }
 
 pub fn MeterMap.beat_at(self, position: BarPosition) -> Fraction fails Refusal {
+  claim if position.offset.top() == 0 { succeeds }
+
   barline = @barline(position.number)
   if position.offset.sign() < 0 or not position.offset.is_less_than(@beats_per_bar(barline)) {
     fail :outside_bar

@@ -3,7 +3,7 @@
 
 import ../fractions { Fraction, order }
 import ./scale { Scale }
-import ./track { EventId, Track }
+import ./track { EventId, Track, is_delayed }
 
 // The scale that an event is fixed on.
 pub type Pin = beat | time
@@ -44,6 +44,7 @@ pub fn Schedule.remove(edit self, id: EventId) {
 pub fn Schedule.insert_beats(edit self, start: Fraction, length: Fraction) {
   proved require length.top() >= 0
   claim every id: EventId { @has(id) == (old self).has(id) }
+  claim @has_made_room(old self, start, length)
 
   @on_beats.delay(start, length)
 }
@@ -100,6 +101,26 @@ fn Schedule.merge(self, clock: Scale, by_beat: [EventId], by_time: [EventId]) ->
 
 pub spec fn Schedule.has(self, id: EventId) -> Bool {
   @on_beats.positions.has(id) or @on_clock.positions.has(id)
+}
+
+pub spec fn Schedule.pins(self, id: EventId, pin: Pin, position: Fraction) -> Bool {
+  track = if pin is :beat { @on_beats } else { @on_clock }
+  identical(track.positions.get(id), some(position))
+}
+
+// Whether this is `earlier` with its beats from `start` on delayed by `length`, and nothing else.
+pub spec fn Schedule.has_made_room(
+  self,
+  earlier: Schedule,
+  start: Fraction,
+  length: Fraction,
+) -> Bool {
+  identical(@on_clock, earlier.on_clock) and every id: EventId {
+    match earlier.on_beats.positions.get(id) {
+      some(was) => @on_beats.positions.get(id) is some(now) and is_delayed(was, now, start, length)
+      none => not @on_beats.positions.has(id)
+    }
+  }
 }
 
 // Whether an event happens at this time, whichever scale it's pinned to.

@@ -22,8 +22,10 @@ pub fn Track.new() -> Track {
 pub fn Track.add(edit self, id: EventId, take position: Fraction) {
   proved require not @positions.has(id)
   claim every other: EventId {
-    @positions.has(other) == (other == id or (old @positions).has(other))
+    other == id or identical(@positions.get(other), (old @positions).get(other))
   }
+
+  claim identical(@positions.get(id), some(old position))
 
   at = @count_before(@ids, position, id)
   @ids.insert(at, id)
@@ -33,8 +35,10 @@ pub fn Track.add(edit self, id: EventId, take position: Fraction) {
 // Does nothing if the event isn't on this track.
 pub fn Track.remove(edit self, id: EventId) {
   claim every other: EventId {
-    @positions.has(other) == (other != id and (old @positions).has(other))
+    other == id or identical(@positions.get(other), (old @positions).get(other))
   }
+
+  claim not @positions.has(id)
 
   position = @positions.get(id) else return
   at = @count_before(@ids, position, id)
@@ -47,6 +51,7 @@ pub fn Track.remove(edit self, id: EventId) {
 pub fn Track.delay(edit self, start: Fraction, length: Fraction) {
   proved require length.top() >= 0
   claim every id: EventId { @positions.has(id) == (old @positions).has(id) }
+  claim every id, was in old @positions { is_delayed(was, @positions[id], start, length) }
 
   first = @count_before(@ids, start)
   spec before = @positions
@@ -106,6 +111,11 @@ pub fn Track.count_before(self, run: [EventId], position: Fraction, rival: Event
 
 pub spec fn Track.has_between(self, id: EventId, start: Fraction, end: Fraction) -> Bool {
   @positions.get(id) is some(at) and order(at, start) >= 0 and order(at, end) < 0
+}
+
+// Whether `now` is where the position `was` belongs, once `length` has been inserted at `start`.
+pub spec fn is_delayed(was: Fraction, now: Fraction, start: Fraction, length: Fraction) -> Bool {
+  if order(was, start) < 0 { identical(now, was) } else { is_sum(now, was, length) }
 }
 
 spec fn precedes(
