@@ -155,6 +155,13 @@ pub fn remove_takes_only_its_event(
   proof_only(if id == removed { after is none } else { identical(after, before) })
 }
 
+pub fn events_lists_each_once(piece: Timeline<Text>, id: EventId) -> Bool {
+  claim result
+
+  listed = piece.events().map(event => event.id).count(found => found == id)
+  listed == if piece.event(id) is none { 0 } else { 1 }
+}
+
 // Two consecutive windows, with edges on any scales, deliver an event once between them if its time
 // is in their span, and otherwise not at all.
 pub fn consecutive_windows_deliver_once(

@@ -5,7 +5,7 @@ pub module
 
 part units
 
-import ./fractions { fraction, is_integer }
+import ./fractions { fraction, is_integer, order }
 import ./src/meter_map { MeterMap }
 import ./src/refusal
 import ./src/reordering { reordered }
@@ -86,6 +86,10 @@ pub fn Timeline.add(edit self, at: Position, take value: T) -> EventId fails Ref
     not (old @values).has(result) and identical(@values.get(result), some(old value))
   }
 
+  claim if succeeds {
+    every id, _ in old @values { id < result }
+  }
+
   id = @next_id
   (pin, position) = @pin_for(at)
   @schedule.put(id, pin, position)
@@ -128,7 +132,13 @@ pub fn Timeline.value(self, id: EventId) -> edit T? { @values.get(id) }
 
 pub fn Timeline.size(self) -> Size { @values.size }
 
-pub fn Timeline.events(self) -> List<Event<T>> { @describe(@schedule.sequence(@clock)) }
+pub fn Timeline.events(self) -> List<Event<T>> {
+  from self
+  claim result.map(event => event.id) == @schedule.sequence(@clock)
+  claim is_in_order_of_time(result)
+
+  @describe(@schedule.sequence(@clock))
+}
 
 // Returns the events that are at or after `start` and before `end`, so that windows which share an
 // edge deliver each event once. The two can be on different scales. README.md lists the edits that
@@ -140,16 +150,31 @@ pub fn Timeline.window(self, start: Position, end: Position) -> List<Event<T>> f
     @schedule.delivers(@clock, result.map(event => event.id), @seconds_at(start), @seconds_at(end))
   }
 
+  claim if succeeds { is_in_order_of_time(result) }
+
   @describe(@schedule.window(@clock, @point_at(start), @point_at(end)))
+}
+
+// Ids rise, so the lower one is of the event that was added first.
+spec fn is_in_order_of_time<T: Owned>(events: [Event<T>]) -> Bool {
+  every j, later in events {
+    every i in 0..j {
+      side = order(events[i].seconds, later.seconds)
+      side < 0 or (side == 0 and events[i].id < later.id)
+    }
+  }
 }
 
 fn Timeline.describe(self, ids: [EventId]) -> List<Event<T>> {
   from self
+  proved require @schedule.is_sorted(@clock, ids)
   claim result.map(event => event.id) == ids
+  claim is_in_order_of_time(result)
 
   var events = List<Event<T>>()
   for done, id in ids {
     invariant events.map(event => event.id) == ids[..done]
+    invariant every event in events { @schedule.falls_at(@clock, event.id, event.seconds) }
 
     events.push(@event(id) else panic("the schedule lists only its own events"))
   }

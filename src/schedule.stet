@@ -1,9 +1,11 @@
 // Where each event is pinned. Only that one position is stored, and the other is worked out from
 // the tempo map when it's needed, so a tempo edit has nothing here to update.
 
+part lemmas/listing
+
 import ../fractions { Fraction, order }
 import ./scale { Scale }
-import ./track { EventId, Track, is_delayed }
+import ./track { EventId, Track, is_delayed, is_in_order, precedes }
 
 // The scale that an event is fixed on.
 pub type Pin = beat | time
@@ -60,6 +62,12 @@ pub fn Schedule.locate(self, clock: Scale, id: EventId) -> (Pin, Point)? {
 
 // Returns every event, in order.
 pub fn Schedule.sequence(self, clock: Scale) -> List<EventId> {
+  claim every id: EventId {
+    result.count_of(id) == if @has(id) { 1 } else { 0 }
+  }
+
+  claim @is_sorted(clock, result)
+
   @merge(clock, @on_beats.ids, @on_clock.ids)
 }
 
@@ -67,6 +75,7 @@ pub fn Schedule.sequence(self, clock: Scale) -> List<EventId> {
 pub fn Schedule.window(self, clock: Scale, start: Point, end: Point) -> List<EventId> {
   proved require clock.reads(start.beat, start.seconds), clock.reads(end.beat, end.seconds)
   claim @delivers(clock, result, start.seconds, end.seconds)
+  claim @is_sorted(clock, result)
 
   @merge(
     clock,
@@ -78,9 +87,14 @@ pub fn Schedule.window(self, clock: Scale, start: Point, end: Point) -> List<Eve
 // Interleaves a stretch of each track. A piece usually has far more notes than timed cues, so only
 // the cues are converted, and each is placed by a binary search.
 fn Schedule.merge(self, clock: Scale, by_beat: [EventId], by_time: [EventId]) -> List<EventId> {
+  proved require is_in_order(@on_beats.positions, by_beat)
+  proved require is_in_order(@on_clock.positions, by_time)
+
   claim every id: EventId {
     result.count_of(id) == by_beat.count_of(id) + by_time.count_of(id)
   }
+
+  claim @is_sorted(clock, result)
 
   var merged = List<EventId>(), rest = by_beat
   for done, id in by_time {
@@ -89,7 +103,23 @@ fn Schedule.merge(self, clock: Scale, by_beat: [EventId], by_time: [EventId]) ->
         == by_beat.count_of(other) + by_time[..done].count_of(other)
     }
 
-    earlier = @on_beats.count_before(rest, clock.beat_at(@on_clock.positions[id]), id)
+    invariant is_in_order(@on_beats.positions, rest) and @is_sorted(clock, merged)
+    invariant every a in merged {
+      every b in rest { @comes_first(clock, a, b) }
+    }
+
+    invariant every a in merged {
+      every later in done..by_time.size { @comes_first(clock, a, by_time[later]) }
+    }
+
+    beat = clock.beat_at(@on_clock.positions[id])
+    earlier = @on_beats.count_before(rest, beat, id)
+    prove every i, other in rest {
+      if i < earlier { @comes_first(clock, other, id) } else { @comes_first(clock, id, other) }
+    } by {
+      beat_settles_order(self, clock, other, id, beat)
+    }
+
     merged.extend(rest[..earlier])
     merged.push(id)
     rest = rest[earlier..]
@@ -127,6 +157,29 @@ pub spec fn Schedule.has_made_room(
 pub spec fn Schedule.falls_at(self, clock: Scale, id: EventId, time: Fraction) -> Bool {
   (@on_beats.positions.get(id) is some(beat) and clock.reads(beat, time))
     or identical(@on_clock.positions.get(id), some(time))
+}
+
+// Whether `a` is listed before `b`: it's earlier, or else simultaneous and added first.
+pub spec fn Schedule.comes_first(self, clock: Scale, a: EventId, b: EventId) -> Bool {
+  opaque
+
+  @has(a)
+    and @has(b)
+    and not @on_beats.has_in_order(b, a)
+    and not @on_clock.has_in_order(b, a)
+    and every x: Fraction {
+      every y: Fraction {
+        if @falls_at(clock, a, x) and @falls_at(clock, b, y) {
+          order(x, y) < 0 or (order(x, y) == 0 and a < b)
+        }
+      }
+    }
+}
+
+pub spec fn Schedule.is_sorted(self, clock: Scale, ids: [EventId]) -> Bool {
+  every j, later in ids {
+    every i in 0..j { @comes_first(clock, ids[i], later) }
+  }
 }
 
 // Whether `ids` has each event from the time `start` up to the time `end` once, and nothing else.

@@ -77,6 +77,8 @@ pub fn Track.between(self, start: Fraction, end: Fraction) -> [EventId] {
     result.count_of(id) == if @has_between(id, start, end) { 1 } else { 0 }
   }
 
+  claim is_in_order(@positions, result)
+
   low = @count_before(@ids, start)
   high = max(low, @count_before(@ids, end))
 
@@ -113,12 +115,17 @@ pub spec fn Track.has_between(self, id: EventId, start: Fraction, end: Fraction)
   @positions.get(id) is some(at) and order(at, start) >= 0 and order(at, end) < 0
 }
 
+// Whether both events are on this track, with `a` first.
+pub spec fn Track.has_in_order(self, a: EventId, b: EventId) -> Bool {
+  @positions.get(b) is some(position) and precedes(@positions, a, position, b)
+}
+
 // Whether `now` is where the position `was` belongs, once `length` has been inserted at `start`.
 pub spec fn is_delayed(was: Fraction, now: Fraction, start: Fraction, length: Fraction) -> Bool {
   if order(was, start) < 0 { identical(now, was) } else { is_sum(now, was, length) }
 }
 
-spec fn precedes(
+pub spec fn precedes(
   positions: Map<EventId, Fraction>,
   id: EventId,
   position: Fraction,
@@ -129,7 +136,7 @@ spec fn precedes(
   side < 0 or (side == 0 and rival is some(other) and id < other)
 }
 
-spec fn is_in_order(positions: Map<EventId, Fraction>, ids: [EventId]) -> Bool {
+pub spec fn is_in_order(positions: Map<EventId, Fraction>, ids: [EventId]) -> Bool {
   (every id in ids { positions.has(id) }) and every j, later in ids {
     every i in 0..j { precedes(positions, ids[i], positions[later], later) }
   }
