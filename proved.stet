@@ -2,6 +2,7 @@
 // proofs, and users can't import it.
 
 import ./fractions { fraction, is_sum, order }
+import ./src/reordering { is_report }
 import ./timeline { EventId, Fraction, Meter, Pin, Position, Tempo, Timeline, bar }
 
 pub fn beat_survives_round_trip(piece: Timeline<Text>, beat: Fraction) -> Bool {
@@ -182,6 +183,41 @@ pub fn consecutive_windows_deliver_once(
   prove first == if order(time, opens) >= 0 and order(time, turns) < 0 { 1 } else { 0 }
   prove second == if order(time, turns) >= 0 and order(time, closes) < 0 { 1 } else { 0 }
   first + second == if not time.is_less_than(opens) and time.is_less_than(closes) { 1 } else { 0 }
+}
+
+fn listing(piece: Timeline<Text>) -> List<EventId> { piece.events().map(event => event.id) }
+
+// With no tempo, this removes the change at `at`.
+pub fn tempo_edit_reports_new_order(
+  edit piece: Timeline<Text>,
+  at: Position,
+  tempo: Tempo?,
+) -> ProofOnly<Bool> {
+  claim if succeeds { result }
+
+  before = listing(piece)
+  answer = match tempo {
+    some(new_tempo) => some(piece.set_tempo(at, new_tempo))
+    none => piece.remove_tempo_change(at)
+  }
+
+  after = listing(piece)
+  proof_only(
+    if answer is some(report) { is_report(report, before, after) } else { before == after }
+  )
+}
+
+pub fn inserted_bars_report_new_order(
+  edit piece: Timeline<Text>,
+  number: Int,
+  count: Size,
+) -> ProofOnly<Bool> {
+  claim if succeeds { result }
+
+  before = listing(piece)
+  report = piece.insert_bars(number, count)
+  after = listing(piece)
+  proof_only(is_report(report, before, after))
 }
 
 // Each call that can change where an event or a position falls.

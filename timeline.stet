@@ -8,7 +8,7 @@ part units
 import ./fractions { fraction, is_integer, order }
 import ./src/meter_map { MeterMap }
 import ./src/refusal
-import ./src/reordering { reordered }
+import ./src/reordering { is_report, reordered }
 import ./src/scale { Scale }
 import ./src/schedule { Point, Schedule }
 import ./src/track
@@ -190,6 +190,9 @@ fn Timeline.describe(self, ids: [EventId]) -> List<Event<T>> {
 pub fn Timeline.set_tempo(edit self, at: Position, tempo: Tempo) -> List<Reordered> fails Refusal {
   claim identical(@schedule, old @schedule)
   claim if at is :beat(number) { fails == (number.top() < 0) }
+  claim if succeeds {
+    is_report(result, (old @schedule).sequence(old @clock), @schedule.sequence(@clock))
+  }
 
   start = @beat_at(at)
   if start.sign() < 0 { fail :before_start }
@@ -202,6 +205,13 @@ pub fn Timeline.set_tempo(edit self, at: Position, tempo: Tempo) -> List<Reorder
 // none if no change is there, as at beat 0.
 pub fn Timeline.remove_tempo_change(edit self, at: Position) -> List<Reordered>? fails Refusal {
   claim identical(@schedule, old @schedule)
+  claim if succeeds {
+    match result {
+      some(report) =>
+        is_report(report, (old @schedule).sequence(old @clock), @schedule.sequence(@clock))
+      none => identical(self, old self)
+    }
+  }
 
   start = @beat_at(at)
   old_order = @schedule.sequence(@clock)
@@ -266,6 +276,10 @@ pub fn Timeline.insert_bars(edit self, before: Int, count: Size = 1) -> List<Reo
     start = (old self).beat_at(bar(before))
     added = fraction(count).mul((old self).meter_at(bar(before)).beats_per_bar)
     @schedule.has_made_room(old @schedule, start, added)
+  }
+
+  claim if succeeds {
+    is_report(result, (old @schedule).sequence(old @clock), @schedule.sequence(@clock))
   }
 
   if before < 1 { fail :before_start }

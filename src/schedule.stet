@@ -4,6 +4,7 @@
 part lemmas/listing
 
 import ../fractions { Fraction, order }
+import ./reordering { has_same_events, index_in, passes, reverses_no_three }
 import ./scale { Scale }
 import ./track { EventId, Track, is_delayed, is_in_order, precedes }
 
@@ -47,6 +48,7 @@ pub fn Schedule.insert_beats(edit self, start: Fraction, length: Fraction) {
   proved require length.top() >= 0
   claim every id: EventId { @has(id) == (old self).has(id) }
   claim @has_made_room(old self, start, length)
+  claim @keeps_track_order(old self)
 
   @on_beats.delay(start, length)
 }
@@ -62,11 +64,7 @@ pub fn Schedule.locate(self, clock: Scale, id: EventId) -> (Pin, Point)? {
 
 // Returns every event, in order.
 pub fn Schedule.sequence(self, clock: Scale) -> List<EventId> {
-  claim every id: EventId {
-    result.count_of(id) == if @has(id) { 1 } else { 0 }
-  }
-
-  claim @is_sorted(clock, result)
+  claim @lists(clock, result)
 
   @merge(clock, @on_beats.ids, @on_clock.ids)
 }
@@ -180,6 +178,18 @@ pub spec fn Schedule.is_sorted(self, clock: Scale, ids: [EventId]) -> Bool {
   every j, later in ids {
     every i in 0..j { @comes_first(clock, ids[i], later) }
   }
+}
+
+// Whether `ids` has every event once, in order.
+pub spec fn Schedule.lists(self, clock: Scale, ids: [EventId]) -> Bool {
+  @is_sorted(clock, ids) and every id: EventId {
+    ids.count_of(id) == if @has(id) { 1 } else { 0 }
+  }
+}
+
+// Whether each track has the events that it had in `earlier`, in the same order.
+pub spec fn Schedule.keeps_track_order(self, earlier: Schedule) -> Bool {
+  @on_beats.ids == earlier.on_beats.ids and @on_clock.ids == earlier.on_clock.ids
 }
 
 // Whether `ids` has each event from the time `start` up to the time `end` once, and nothing else.

@@ -51,6 +51,7 @@ pub fn Track.remove(edit self, id: EventId) {
 pub fn Track.delay(edit self, start: Fraction, length: Fraction) {
   proved require length.top() >= 0
   claim every id: EventId { @positions.has(id) == (old @positions).has(id) }
+  claim @ids == old @ids
   claim every id, was in old @positions { is_delayed(was, @positions[id], start, length) }
 
   first = @count_before(@ids, start)
@@ -140,4 +141,16 @@ pub spec fn is_in_order(positions: Map<EventId, Fraction>, ids: [EventId]) -> Bo
   (every id in ids { positions.has(id) }) and every j, later in ids {
     every i in 0..j { precedes(positions, ids[i], positions[later], later) }
   }
+}
+
+pub proof fn Track.ids_settle_order(self, other: Track, a: EventId, b: EventId) {
+  require @ids == other.ids
+  claim @positions.has(a) == other.positions.has(a)
+  claim if a != b and @positions.has(a) and @positions.has(b) {
+    (@has_in_order(a, b) and other.has_in_order(a, b))
+      or (@has_in_order(b, a) and other.has_in_order(b, a))
+  }
+
+  prove @positions.has(a) == @ids.has(a) and @positions.has(b) == @ids.has(b)
+  prove other.positions.has(a) == other.ids.has(a)
 }

@@ -42,3 +42,35 @@ proof fn comes_before_later_cues(
 
   claim schedule.comes_first(clock, note, later)
 }
+
+// Of any three events, two are on one track, and those keep their order.
+pub proof fn Schedule.can_be_compared(
+  self,
+  clock: Scale,
+  after: [EventId],
+  earlier: Schedule,
+  earlier_clock: Scale,
+  before: [EventId],
+) {
+  about @lists(clock, after), earlier.lists(earlier_clock, before)
+
+  require @lists(clock, after), earlier.lists(earlier_clock, before), @keeps_track_order(earlier)
+
+  claim has_same_events(before, after), reverses_no_three(before, after)
+
+  prove every id: EventId { @has(id) == earlier.has(id) } by {
+    @on_beats.ids_settle_order(earlier.on_beats, id, id)
+    @on_clock.ids_settle_order(earlier.on_clock, id, id)
+  }
+
+  prove every a in after {
+    every b in after {
+      if passes(before, after, a, b) { @on_beats.positions.has(a) != @on_beats.positions.has(b) }
+    }
+  } by {
+    prove before.has(a) and before.has(b)
+    prove @comes_first(clock, a, b) and earlier.comes_first(earlier_clock, b, a)
+    @on_beats.ids_settle_order(earlier.on_beats, a, b)
+    @on_clock.ids_settle_order(earlier.on_clock, a, b)
+  }
+}
