@@ -185,3 +185,9 @@ pub spec fn is_integer(a: Fraction) -> Bool {
 
   a.top().floor_mod(a.bottom()) == 0
 }
+
+pub spec fn equals_int(a: Fraction, whole: Int) -> Bool {
+  opaque
+
+  a.top() == whole * a.bottom()
+}

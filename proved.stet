@@ -163,6 +163,25 @@ pub fn events_lists_each_once(piece: Timeline<Text>, id: EventId) -> Bool {
   listed == if piece.event(id) is none { 0 } else { 1 }
 }
 
+fn time_of(piece: Timeline<Text>, id: EventId) -> Fraction? { piece.event(id)?.seconds }
+
+// A window delivers an event once if its time is inside, and otherwise not at all.
+fn times_delivered(piece: Timeline<Text>, id: EventId, start: Position, end: Position) -> Int {
+  claim if succeeds {
+    is_inside = time_of(piece, id) is some(time)
+      and order(time, piece.seconds_at(start)) >= 0
+      and order(time, piece.seconds_at(end)) < 0
+    result == Int(is_inside)
+  }
+
+  // A claim can only rely on calls that have returned.
+  _ = (time_of(piece, id), piece.seconds_at(start), piece.seconds_at(end))
+  ids = piece.window(start, end).map(event => event.id)
+  count = ids.count(found => found == id)
+  prove count == ids.count_of(id)
+  count
+}
+
 // Two consecutive windows, with edges on any scales, deliver an event once between them if its time
 // is in their span, and otherwise not at all.
 pub fn consecutive_windows_deliver_once(
@@ -177,11 +196,9 @@ pub fn consecutive_windows_deliver_once(
   (opens, turns, closes) = (piece.seconds_at(start), piece.seconds_at(edge), piece.seconds_at(end))
   if turns.is_less_than(opens) or closes.is_less_than(turns) { return true }
 
-  first = piece.window(start, edge).map(event => event.id).count(found => found == id)
-  second = piece.window(edge, end).map(event => event.id).count(found => found == id)
-  time = piece.event(id)?.seconds else return first + second == 0
-  prove first == if order(time, opens) >= 0 and order(time, turns) < 0 { 1 } else { 0 }
-  prove second == if order(time, turns) >= 0 and order(time, closes) < 0 { 1 } else { 0 }
+  first = times_delivered(piece, id, start, edge)
+  second = times_delivered(piece, id, edge, end)
+  time = time_of(piece, id) else return first + second == 0
   first + second == if not time.is_less_than(opens) and time.is_less_than(closes) { 1 } else { 0 }
 }
 
@@ -231,46 +248,118 @@ pub type Edit =
   | remove_meter_change(Position)
   | insert_bars(Int, Size)
 
-fn apply(edit piece: Timeline<Text>, change: Edit) {
-  match change {
-    :add(at) => _ = piece.add(at, "")
-    :move(id, to) => _ = piece.move(id, to)
-    :remove(id) => _ = piece.remove(id)
-    :set_tempo(at, tempo) => _ = piece.set_tempo(at, tempo)
-    :remove_tempo_change(at) => _ = piece.remove_tempo_change(at)
-    :set_meter(at, meter) => piece.set_meter(at, meter)
-    :remove_meter_change(at) => _ = piece.remove_meter_change(at)
-    :insert_bars(before, count) => _ = piece.insert_bars(before, count)
+// Makes an edit between two windows that meet at `edge`, and returns whether it's one that
+// README.md's table calls safe.
+fn apply(edit piece: Timeline<Text>, edge: Position, change: Edit) -> Bool {
+  claim if succeeds and result {
+    piece.keeps_sides(old piece, edge, (old piece).beat_at(edge), (old piece).seconds_at(edge))
   }
-}
 
-// README.md's table of the edits that are safe between two windows that meet at `edge`.
-fn is_safe(piece: Timeline<Text>, edge: Position, change: Edit) -> Bool {
+  (beat, time) = (piece.beat_at(edge), piece.seconds_at(edge))
+  is_counting_in = if edge is :bar(place) { place.number < 1 } else { beat.sign() < 0 }
+  spec earlier = piece
   match change {
-    :add(at) | :remove_tempo_change(at) => not is_before(piece, at, edge)
+    :add(at) => {
+      is_safe = is_ahead(piece.beat_at(at), beat)
+      _ = piece.add(at, "")
+      proof piece.keeps_edge(earlier, edge, beat, time, beat)
+      prove if is_safe { piece.keeps_sides(earlier, edge, beat, time) }
+      is_safe
+    }
     :move(id, to) => {
       event = piece.event(id) else return true
-      is_before(piece, :seconds(event.seconds), edge) == is_before(piece, to, edge)
+      is_safe = is_ahead(event.beat, beat) == is_ahead(piece.beat_at(to), beat)
+      _ = piece.move(id, to)
+      proof piece.keeps_edge(earlier, edge, beat, time, beat)
+      prove if is_safe { piece.keeps_sides(earlier, edge, beat, time) }
+      is_safe
     }
-    :remove(_) => true
-    :set_tempo(at, _) => not is_before(piece, at, edge) and not alters_count_in(piece, at, edge)
-    :set_meter(at, _) => edge is not :bar(_)
-      or (not is_before(piece, at, edge) and not alters_count_in(piece, at, edge))
-    :remove_meter_change(at) => edge is not :bar(_) or not is_before(piece, at, edge)
-    :insert_bars(before, _) => not is_before(piece, bar(before), edge)
+    :remove(id) => {
+      _ = piece.remove(id)
+      proof piece.keeps_edge(earlier, edge, beat, time, beat)
+      prove piece.keeps_sides(earlier, edge, beat, time)
+      true
+    }
+    :set_tempo(at, tempo) => {
+      is_safe = can_set(piece.beat_at(at), beat, is_counting_in)
+      _ = piece.set_tempo(at, tempo)
+      proof piece.keeps_edge(earlier, edge, beat, time, beat)
+      prove if is_safe { piece.keeps_sides(earlier, edge, beat, time) }
+      is_safe
+    }
+    :remove_tempo_change(at) => {
+      is_safe = is_ahead(piece.beat_at(at), beat)
+      _ = piece.remove_tempo_change(at)
+      proof piece.keeps_edge(earlier, edge, beat, time, beat)
+      prove if is_safe { piece.keeps_sides(earlier, edge, beat, time) }
+      is_safe
+    }
+    :set_meter(at, meter) => {
+      start = piece.beat_at(at)
+      is_safe = can_set(start, beat, is_counting_in) or edge is not :bar(_)
+      piece.set_meter(at, meter)
+      proof piece.keeps_edge(earlier, edge, beat, time, start)
+      prove if is_safe { piece.keeps_sides(earlier, edge, beat, time) }
+      is_safe
+    }
+    :remove_meter_change(at) => {
+      start = piece.beat_at(at)
+      is_safe = is_ahead(start, beat) or edge is not :bar(_)
+      _ = piece.remove_meter_change(at)
+      proof piece.keeps_edge(earlier, edge, beat, time, start)
+      prove if is_safe { piece.keeps_sides(earlier, edge, beat, time) }
+      is_safe
+    }
+    :insert_bars(before, count) => {
+      start = piece.beat_at(bar(before))
+      is_safe = is_ahead(start, beat)
+      _ = piece.insert_bars(before, count)
+      proof piece.keeps_edge(earlier, edge, beat, time, start)
+      prove if is_safe { piece.keeps_sides(earlier, edge, beat, time) }
+      is_safe
+    }
   }
 }
 
-fn is_before(piece: Timeline<Text>, at: Position, edge: Position) -> Bool {
-  piece.seconds_at(at).is_less_than(piece.seconds_at(edge))
+fn is_ahead(beat: Fraction, edge: Fraction) -> Bool { not beat.is_less_than(edge) }
+
+// A tempo or a meter that's set at beat 0 also reaches back through the count-in.
+fn can_set(beat: Fraction, edge: Fraction, is_counting_in: Bool) -> Bool {
+  is_ahead(beat, edge) and not (is_counting_in and beat.sign() == 0)
 }
 
-// Whether `at` is beat 0, whose tempo and meter reach back to an edge in the count-in.
-fn alters_count_in(piece: Timeline<Text>, at: Position, edge: Position) -> Bool {
-  is_counting_in = match edge {
-    :bar(place) => place.number < 1
-    :beat(number) | :seconds(number) => number.sign() < 0
-  }
+// Two windows with a safe edit between them never both deliver an event. One of them does, unless
+// the event was before the first, is now past the second, or has been removed.
+pub fn windows_deliver_once_across_safe_edit(
+  edit piece: Timeline<Text>,
+  id: EventId,
+  start: Position,
+  edge: Position,
+  change: Edit,
+  end: Position,
+) -> Bool {
+  claim if succeeds { result }
 
-  is_counting_in and piece.beat_at(at).sign() == 0
+  (opens, turns, beat) = (piece.seconds_at(start), piece.seconds_at(edge), piece.beat_at(edge))
+  was = time_of(piece, id)
+  was_early = was is some(time) and time.is_less_than(opens)
+  was_behind = was is some(time) and time.is_less_than(turns)
+  first = times_delivered(piece, id, start, edge)
+  prove first == if was_behind and not was_early { 1 } else { 0 }
+
+  spec earlier = piece
+  if not apply(edit piece, edge, change) { return true }
+  prove piece.keeps_sides(earlier, edge, beat, turns)
+
+  (reopens, closes) = (piece.seconds_at(edge), piece.seconds_at(end))
+  prove order(reopens, turns) == 0
+  second = times_delivered(piece, id, edge, end)
+  now = time_of(piece, id) else return first <= 1 and second == 0
+  is_late = not now.is_less_than(closes)
+  proof piece.keeps_side_of(earlier, edge, beat, turns, id, now)
+  prove if was is none { order(now, turns) >= 0 }
+  prove was_behind == (order(now, turns) < 0)
+  prove was_behind == (order(now, reopens) < 0)
+  prove second == if order(now, reopens) >= 0 and order(now, closes) < 0 { 1 } else { 0 }
+  first + second == 1 or (first + second == 0 and (was_early or is_late))
 }

@@ -1,16 +1,18 @@
-// Checks that `is_safe` is right in both directions: the edits that it allows do no harm, and it
-// rules out no kind of edit that's always harmless.
+// Checks README.md's table of safe edits in both directions: those that it allows do no harm, and
+// each of the others can.
 
+import random
 import ./timeline { bars_of, beat, bpm, seconds }
 
-// Plays up to `edge`, makes the edit and plays on. Returns the ids that were delivered.
-fn play_across(edit piece: Timeline<Text>, edge: Position, change: Edit) -> List<EventId> {
+// Plays up to `edge`, makes the edit and plays on. Returns the ids that were delivered, and whether
+// the edit was safe. One that's refused is.
+fn play_across(edit piece: Timeline<Text>, edge: Position, change: Edit) -> (List<EventId>, Bool) {
   first = piece.window(seconds(-99), edge).map(event => event.id)
-  apply(edit piece, change) catch _ {}
+  is_safe = apply(edit piece, edge, change) catch _ { true }
 
   // If a meter edit has left the edge outside its bar, playback can't go on.
   second = piece.window(edge, seconds(99)).map(event => event.id) catch :outside_bar { [] }
-  first + second
+  (first + second, is_safe)
 }
 
 test "a new opening tempo repeats or skips an event in the count-in" {
@@ -18,8 +20,7 @@ test "a new opening tempo repeats or skips an event in the count-in" {
   var piece = Timeline<Text>.new(bpm(120), bars_of(4))
   id = piece.add(beat(at), "click")
   change = Edit.set_tempo(beat(0), bpm(tempo))
-  expect not is_safe(piece, edge, change)
-  expect play_across(edit piece, edge, change) == List.filled(times, id)
+  expect play_across(edit piece, edge, change) == (List.filled(times, id), false)
 }
 
 // It has an event of each pin on every beat and just before it, so that no shift of an edge goes
@@ -66,9 +67,30 @@ test "windows deliver each event once across an edit exactly when it's safe" {
   for number in -1..=5 {
     for change in spellings(original, number).flat_map(at => edits_at(original, at)) {
       var piece = copy original
-      heard = play_across(edit piece, edge, change)
+      (heard, is_safe) = play_across(edit piece, edge, change)
       is_once = piece.events().all(event => heard.count(id => id == event.id) == 1)
-      expect is_once == (is_safe(original, edge, change) or piece == original)
+      expect is_once == (is_safe or piece == original)
     }
   }
+}
+
+// The proof is of one edit. Here several fall between each two windows.
+test "playback delivers each event once through many safe edits" {
+  var rng = random.new(each(0..12)), piece = crowded_piece()
+  var edge = seconds(-99), heard = List<EventId>()
+  for number in -3..=8 {
+    next = spellings(piece, number)[rng.below(3)]
+    heard.extend(piece.window(edge, next).map(event => event.id))
+    edge = next
+    for _ in 0..8 {
+      _ = piece.add(seconds(98), "end")  // edits_at needs an event that's still to come.
+      edits = edits_at(piece, spellings(piece, number + rng.below(5) - 1)[rng.below(3)])
+      var edited = piece
+      is_safe = apply(edit edited, edge, edits[rng.below(edits.size)]) catch _ { false }
+      if is_safe { piece = edited }
+    }
+  }
+
+  heard.extend(piece.window(edge, seconds(9999)).map(event => event.id))
+  expect piece.events().all(event => heard.count(id => id == event.id) == 1)
 }

@@ -3,7 +3,7 @@
 
 pub module
 
-part units
+part units, lemmas/playback
 
 import ./fractions { fraction, is_integer, order }
 import ./src/meter_map { MeterMap }
@@ -56,6 +56,10 @@ pub fn Timeline.new(tempo: Tempo, meter: Meter) -> Timeline<T> {
 // Converting. Any call that takes a Position refuses a bar with an offset that's outside it.
 
 pub fn Timeline.beat_at(self, position: Position) -> Fraction fails Refusal {
+  claim succeeds or position is :bar(_)
+  claim if succeeds { @has_beat(position, result) }
+  claim if succeeds and position is :bar(place) and place.number >= 1 { result.top() >= 0 }
+
   match position {
     :beat(number) => number
     :bar(place) => @meters.beat_at(place)
@@ -64,6 +68,15 @@ pub fn Timeline.beat_at(self, position: Position) -> Fraction fails Refusal {
 }
 
 pub fn Timeline.seconds_at(self, position: Position) -> Fraction fails Refusal {
+  claim succeeds or position is :bar(_)
+  claim if succeeds {
+    if position is :seconds(time) {
+      identical(result, time)
+    } else {
+      @clock.reads(@beat_at(position), result)
+    }
+  }
+
   if position is :seconds(time) { time } else { @clock.value_at(@beat_at(position)) }
 }
 
@@ -73,8 +86,18 @@ pub fn Timeline.bar_at(self, position: Position) -> BarPosition fails Refusal {
 
 fn Timeline.point_at(self, position: Position) -> Point fails Refusal {
   claim if succeeds { @clock.reads(result.beat, result.seconds) }
+  claim if succeeds { identical(result.seconds, @seconds_at(position)) }
+  claim succeeds or position is :bar(_)
 
   Point { beat: @beat_at(position), seconds: @seconds_at(position) }
+}
+
+spec fn Timeline.has_beat(self, position: Position, beat: Fraction) -> Bool {
+  match position {
+    :beat(number) => identical(beat, number)
+    :bar(place) => @meters.reads(place, beat)
+    :seconds(time) => @clock.reads(beat, time)
+  }
 }
 
 // Events. They're listed in order of time, and simultaneous ones in the order that they were added.
@@ -90,6 +113,10 @@ pub fn Timeline.add(edit self, at: Position, take value: T) -> EventId fails Ref
     every id, _ in old @values { id < result }
   }
 
+  claim if succeeds {
+    @schedule.has_put(old @schedule, result, (old self).pin_for(at))
+  }
+
   id = @next_id
   (pin, position) = @pin_for(at)
   @schedule.put(id, pin, position)
@@ -100,6 +127,15 @@ pub fn Timeline.add(edit self, at: Position, take value: T) -> EventId fails Ref
 
 // Pins an event afresh, as `add` would. Returns false if there's no such event.
 pub fn Timeline.move(edit self, id: EventId, to: Position) -> Bool fails Refusal {
+  claim if succeeds {
+    result == @values.has(id)
+      and if result {
+        @schedule.has_put(old @schedule, id, (old self).pin_for(to))
+      } else {
+        identical(self, old self)
+      }
+  }
+
   (pin, position) = @pin_for(to)
   if not @values.has(id) { return false }
   @schedule.put(id, pin, position)
@@ -119,6 +155,7 @@ pub fn Timeline.remove(edit self, id: EventId) -> T? {
 pub fn Timeline.event(self, id: EventId) -> Event<T>? {
   claim (result is not none) == @values.has(id)
   claim if result is some(event) { @schedule.falls_at(@clock, id, event.seconds) }
+  claim if result is some(event) { @clock.reads(event.beat, event.seconds) }
   claim if result is some(event) {
     @schedule.pins(id, event.pin, if event.pin is :beat { event.beat } else { event.seconds })
   }
@@ -188,7 +225,12 @@ fn Timeline.describe(self, ids: [EventId]) -> List<Event<T>> {
 // At beat 0, it sets the count-in's tempo too. Returns the events that now fall in a different
 // order.
 pub fn Timeline.set_tempo(edit self, at: Position, tempo: Tempo) -> List<Reordered> fails Refusal {
-  claim identical(@schedule, old @schedule)
+  claim identical(self, Timeline { ..old self, clock: @clock })
+  claim if succeeds {
+    until = (old self).beat_at(at)
+    @clock.reads_as(old @clock, until, has_count_in: until.top() > 0)
+  }
+
   claim if at is :beat(number) { fails == (number.top() < 0) }
   claim if succeeds {
     is_report(result, (old @schedule).sequence(old @clock), @schedule.sequence(@clock))
@@ -204,7 +246,11 @@ pub fn Timeline.set_tempo(edit self, at: Position, tempo: Tempo) -> List<Reorder
 // Lets the tempo before `at` carry on. Returns the events that now fall in a different order, or
 // none if no change is there, as at beat 0.
 pub fn Timeline.remove_tempo_change(edit self, at: Position) -> List<Reordered>? fails Refusal {
-  claim identical(@schedule, old @schedule)
+  claim identical(self, Timeline { ..old self, clock: @clock })
+  claim if succeeds {
+    @clock.reads_as(old @clock, (old self).beat_at(at), has_count_in: true)
+  }
+
   claim if succeeds {
     match result {
       some(report) =>
@@ -240,6 +286,12 @@ pub fn Timeline.set_meter(edit self, at: Position, meter: Meter) fails Refusal {
     is_integer((old @meters).bars.value_at((old self).beat_at(at)))
   }
 
+  claim if succeeds {
+    until = (old self).beat_at(at)
+    until.top() >= 0
+      and @meters.bars.reads_as(old @meters.bars, until, has_count_in: until.top() > 0)
+  }
+
   claim identical(self, Timeline { ..old self, meters: @meters })
 
   @meters.set(@beat_at(at), meter.beats_per_bar)
@@ -249,6 +301,9 @@ pub fn Timeline.set_meter(edit self, at: Position, meter: Meter) fails Refusal {
 // refused unless every later change would still be on a barline.
 pub fn Timeline.remove_meter_change(edit self, at: Position) -> Bool fails Refusal {
   claim identical(self, Timeline { ..old self, meters: @meters })
+  claim if succeeds {
+    @meters.bars.reads_as(old @meters.bars, (old self).beat_at(at), has_count_in: true)
+  }
 
   @meters.remove(@beat_at(at))
 }
@@ -276,6 +331,8 @@ pub fn Timeline.insert_bars(edit self, before: Int, count: Size = 1) -> List<Reo
     start = (old self).beat_at(bar(before))
     added = fraction(count).mul((old self).meter_at(bar(before)).beats_per_bar)
     @schedule.has_made_room(old @schedule, start, added)
+      and @clock.reads_as(old @clock, until: start, has_count_in: true)
+      and @meters.bars.reads_as(old @meters.bars, until: start, has_count_in: true)
   }
 
   claim if succeeds {

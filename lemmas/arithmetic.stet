@@ -15,7 +15,6 @@ pub proof fn order_is_transitive(a: Fraction, b: Fraction, c: Fraction) {
 }
 
 pub proof fn order_follows_signs(a: Fraction, b: Fraction) {
-  about order(a, b)
   claim if a.top() <= 0 <= b.top() { order(a, b) == (a.top() - b.top()).sign() }
 
   scaling_keeps_sign(a.top(), b.bottom())
@@ -79,6 +78,36 @@ pub proof fn multiplying_keeps_sign(product: Fraction, a: Fraction, rate: Fracti
 
   scaling_keeps_sign(product.top(), a.bottom() * rate.bottom())
   scaling_keeps_sign(a.top(), rate.top() * product.bottom())
+}
+
+pub proof fn equal_sum(sum: Fraction, same: Fraction, a: Fraction, b: Fraction) {
+  require is_sum(sum, a, b), order(sum, same) == 0
+  claim is_sum(same, a, b)
+
+  prove gap(sum, same) == 0
+
+  total = a.top() * b.bottom() + b.top() * a.bottom()
+  prove (same.top() * (a.bottom() * b.bottom()) - total * same.bottom()) * sum.bottom() == 0
+}
+
+pub proof fn zero_changes_nothing(zero: Fraction, a: Fraction) {
+  require zero.top() == 0
+  claim is_sum(a, zero, a), is_product(zero, zero, a)
+}
+
+pub proof fn whole_difference(difference: Fraction, a: Fraction, b: Fraction, x: Int, y: Int) {
+  require is_sum(a, difference, b), equals_int(a, x), equals_int(b, y)
+  claim equals_int(difference, x - y)
+
+  prove (difference.top() - (x - y) * difference.bottom()) * (a.bottom() * b.bottom()) == 0
+}
+
+pub proof fn whole_numbers_agree(a: Fraction, b: Fraction, whole: Int) {
+  about equals_int(a, whole), equals_int(b, whole)
+
+  require equals_int(a, whole), equals_int(b, whole)
+
+  claim order(a, b) == 0 and a.top().sign() == whole.sign()
 }
 
 // The numerator of a - b.

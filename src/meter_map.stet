@@ -1,6 +1,10 @@
 // Where the barlines fall. Bar 1 starts at beat 0, and a count-in has bars 0, -1 and so on.
 
-import ../fractions { Fraction, fraction, is_integer }
+part lemmas/barlines
+
+import ../fractions {
+  Fraction, fraction, equals_int, is_integer, is_sum, order, order_follows_signs, whole_difference,
+}
 import ./refusal { Refusal }
 import ./scale { Scale }
 
@@ -33,18 +37,28 @@ pub fn MeterMap.bar_at(self, beat: Fraction) -> BarPosition fails Refusal {
 
 pub fn MeterMap.beat_at(self, position: BarPosition) -> Fraction fails Refusal {
   claim if position.offset.top() == 0 { succeeds }
+  claim if succeeds { @reads(position, result) }
+  claim if succeeds and position.number >= 1 { result.top() >= 0 }
 
   barline = @barline(position.number)
-  if position.offset.sign() < 0 or not position.offset.is_less_than(@beats_per_bar(barline)) {
-    fail :outside_bar
-  }
-
-  barline.add(position.offset)
+  length = @beats_per_bar(barline)
+  proof order_follows_signs(position.offset, length)
+  if position.offset.sign() < 0 or not position.offset.is_less_than(length) { fail :outside_bar }
+  beat = barline.add(position.offset)
+  proof order_follows_signs(beat, barline)
+  beat
 }
 
 // Returns the beat that a bar starts on.
 pub fn MeterMap.barline(self, number: Int) -> Fraction {
-  @bars.beat_at(fraction(number).sub(fraction(1)))
+  claim @has_barline(number, result)
+
+  (count, one) = (fraction(number), fraction(1))
+  elapsed = count.sub(one)
+  proof whole_difference(elapsed, count, one, number, 1)
+  beat = @bars.beat_at(elapsed)
+  proof @bars.keeps_sign(beat, elapsed)
+  beat
 }
 
 pub fn MeterMap.beats_per_bar(self, beat: Fraction) -> Fraction {
@@ -57,6 +71,9 @@ pub fn MeterMap.set(edit self, beat: Fraction, beats_per_bar: Fraction) fails Re
   proved require beats_per_bar.top() > 0
   claim if fails { identical(self, old self) }
   claim (fails :mid_bar(_)) == (beat.top() >= 0 and not is_integer((old @bars).value_at(beat)))
+  claim if succeeds {
+    beat.top() >= 0 and @bars.reads_as(old @bars, until: beat, has_count_in: beat.top() > 0)
+  }
 
   if beat.sign() < 0 { fail :before_start }
   if not @bars.value_at(beat).is_whole() { fail :mid_bar(beat) }
@@ -68,6 +85,7 @@ pub fn MeterMap.set(edit self, beat: Fraction, beats_per_bar: Fraction) fails Re
 // Returns false if no change is at `beat`.
 pub fn MeterMap.remove(edit self, beat: Fraction) -> Bool fails Refusal {
   claim if fails { identical(self, old self) }
+  claim if succeeds { @bars.reads_as(old @bars, until: beat, has_count_in: true) }
 
   var bars = @bars
   if not bars.remove_change(beat) { return false }
@@ -78,6 +96,7 @@ pub fn MeterMap.remove(edit self, beat: Fraction) -> Bool fails Refusal {
 // Inserts `length` beats at a barline. They have to make whole bars of the meter that's there.
 pub fn MeterMap.insert_beats(edit self, barline: Fraction, length: Fraction) {
   proved require length.top() >= 0
+  claim @bars.reads_as(old @bars, until: barline, has_count_in: true)
 
   var bars = @bars
   bars.insert_beats(barline, length)
@@ -86,9 +105,26 @@ pub fn MeterMap.insert_beats(edit self, barline: Fraction, length: Fraction) {
 
 // An edit moves the barlines after it, so it's made on a copy, which has to pass this check.
 fn on_barlines(take bars: Scale) -> MeterMap fails Refusal {
+  claim if succeeds { identical(result.bars, old bars) } else { fails :strands_meter_change(_) }
+
   for change in bars.segments {
     if not change.value.is_whole() { fail :strands_meter_change(change.beat) }
   }
 
   MeterMap { bars }
+}
+
+spec fn MeterMap.has_barline(self, number: Int, beat: Fraction) -> Bool {
+  (number < 1 or beat.top() >= 0) and any elapsed: Fraction {
+    equals_int(elapsed, number - 1) and @bars.reads(beat, elapsed)
+  }
+}
+
+// Whether `position` is at `beat`.
+pub spec fn MeterMap.reads(self, position: BarPosition, beat: Fraction) -> Bool {
+  opaque
+
+  position.offset.top() >= 0 and any barline: Fraction {
+    @has_barline(position.number, barline) and is_sum(beat, barline, position.offset)
+  }
 }

@@ -1,9 +1,12 @@
 // A scale that runs alongside the beats, at a rate that changes from time to time. The tempo map is
 // one, in seconds per beat, and the meter map is another, in bars per beat.
 
-part lemmas/segments
+part lemmas/segments, lemmas/edits
 
-import ../fractions { Fraction, fraction, is_product, is_sum, order }
+import ../fractions {
+  Fraction, equal_sum, fraction, is_product, is_sum, order, order_follows_signs,
+  zero_changes_nothing,
+}
 
 // From `beat`, where the scale reads `value`, it gains `rate` with each beat.
 pub data Segment { beat: Fraction, value: Fraction, rate: Fraction }
@@ -65,40 +68,72 @@ pub fn Scale.rate_at(self, beat: Fraction) -> Fraction { @segments[@index_at(:be
 pub fn Scale.set_rate(edit self, take beat: Fraction, take rate: Fraction) {
   proved require beat.top() >= 0, rate.top() > 0
 
+  // The opening rate reaches back before beat 0, so setting that one alters earlier readings too.
+  claim @reads_as(old self, until: old beat, has_count_in: (old beat).top() > 0)
+
+  spec (earlier, until) = (self, beat)
   at = @index_at(:beat, beat)
+  spec kept = if order(@segments[at].beat, beat) == 0 { at } else { at + 1 }
   later = @segments.split_off(at + 1)
   if @segments[at].beat == beat { @segments[at].rate = rate } else { @append(beat, rate) }
-  for segment in take later { @append(segment.beat, segment.rate) }
+  for segment in take later {
+    invariant @shares(earlier, kept, until) and @segments.size > kept
+
+    @append(segment.beat, segment.rate)
+  }
+
+  proof shared_segments_read_alike(self, earlier, kept, until)
+  proof all_scales_start_alike(self, earlier, until)
 }
 
 // Returns false if no change is at `beat`. The opening rate isn't a change, so it always stays.
 pub fn Scale.remove_change(edit self, beat: Fraction) -> Bool {
+  claim if result {
+    @reads_as(old self, until: beat, has_count_in: true)
+  } else {
+    identical(self, old self)
+  }
+
   at = @index_at(:beat, beat)
   if at == 0 or @segments[at].beat != beat { return false }
 
+  spec earlier = self
   later = @segments.split_off(at + 1)
   @segments.truncate(at)
-  for segment in take later { @append(segment.beat, segment.rate) }
+  for i, segment in take later {
+    invariant @shares(earlier, at, beat) and @segments.size == at + i
+
+    @append(segment.beat, segment.rate)
+  }
+
+  proof shared_segments_read_alike(self, earlier, at, beat)
   true
 }
 
 // Inserts `length` beats at `beat`, at the rate that's in force there.
 pub fn Scale.insert_beats(edit self, beat: Fraction, length: Fraction) {
   proved require length.top() >= 0
+  claim @reads_as(old self, until: beat, has_count_in: true)
 
-  later = @segments.split_off(@index_at(:beat, beat) + 1)
+  spec earlier = self
+  kept = @index_at(:beat, beat) + 1
+  later = @segments.split_off(kept)
   for i, segment in later {
     invariant i == later.size
       or order(@last_change(), later[i].beat) < 0
       or (i > 0 and is_sum(@last_change(), later[i - 1].beat, length))
+    invariant @shares(earlier, kept, beat) and @segments.size == kept + i
 
     @append(segment.beat.add(length), segment.rate)
   }
+
+  proof shared_segments_read_alike(self, earlier, kept, beat)
 }
 
 fn Scale.append(edit self, take beat: Fraction, take rate: Fraction) {
   proved require order(@last_change(), beat) < 0, rate.top() > 0
   claim identical(@last_change(), old beat)
+  claim identical(@segments[..@segments.size - 1], old @segments)
 
   value = @segments[@segments.size - 1].value_at(beat)
   @segments.push(Segment { beat, value, rate })
@@ -157,4 +192,18 @@ pub spec fn Scale.reads(self, beat: Fraction, value: Fraction) -> Bool {
   opaque
 
   any at in 0..@segments.size { @covers(at, beat) and @segments[at].reads(beat, value) }
+}
+
+// Whether the scale reads what `earlier` did, at every beat up to and including `until`. Those
+// before beat 0 are left out unless `has_count_in`.
+pub spec fn Scale.reads_as(self, earlier: Scale, until: Fraction, has_count_in: Bool) -> Bool {
+  every beat: Fraction {
+    every value: Fraction {
+      if earlier.reads(beat, value)
+          and order(beat, until) <= 0
+          and (has_count_in or beat.top() >= 0) {
+        @reads(beat, value)
+      }
+    }
+  }
 }

@@ -136,6 +136,15 @@ pub spec fn Schedule.pins(self, id: EventId, pin: Pin, position: Fraction) -> Bo
   identical(track.positions.get(id), some(position))
 }
 
+// Whether this is `earlier` with one event pinned afresh, and nothing else.
+pub spec fn Schedule.has_put(self, earlier: Schedule, id: EventId, place: (Pin, Fraction)) -> Bool {
+  @pins(id, place.0, place.1) and every other: EventId {
+    other == id
+      or (identical(@on_beats.positions.get(other), earlier.on_beats.positions.get(other))
+        and identical(@on_clock.positions.get(other), earlier.on_clock.positions.get(other)))
+  }
+}
+
 // Whether this is `earlier` with its beats from `start` on delayed by `length`, and nothing else.
 pub spec fn Schedule.has_made_room(
   self,
@@ -143,12 +152,27 @@ pub spec fn Schedule.has_made_room(
   start: Fraction,
   length: Fraction,
 ) -> Bool {
-  identical(@on_clock, earlier.on_clock) and every id: EventId {
+  length.top() >= 0 and identical(@on_clock, earlier.on_clock) and every id: EventId {
     match earlier.on_beats.positions.get(id) {
       some(was) => @on_beats.positions.get(id) is some(now) and is_delayed(was, now, start, length)
       none => not @on_beats.positions.has(id)
     }
   }
+}
+
+// Whether the events that are before this beat and time are just those that were in `earlier`,
+// apart from any that have been removed.
+pub spec fn Schedule.keeps_sides(self, earlier: Schedule, beat: Fraction, time: Fraction) -> Bool {
+  every id: EventId {
+    if @has(id) {
+      @is_before(id, beat, time) == earlier.is_before(id, beat, time)
+    }
+  }
+}
+
+spec fn Schedule.is_before(self, id: EventId, beat: Fraction, time: Fraction) -> Bool {
+  (@on_beats.positions.get(id) is some(its_beat) and order(its_beat, beat) < 0)
+    or (@on_clock.positions.get(id) is some(its_time) and order(its_time, time) < 0)
 }
 
 // Whether an event happens at this time, whichever scale it's pinned to.
@@ -207,4 +231,19 @@ pub spec fn Schedule.delivers(
       }
     }
   }
+}
+
+pub proof fn Schedule.later_room_keeps_sides(
+  self,
+  earlier: Schedule,
+  start: Fraction,
+  length: Fraction,
+  beat: Fraction,
+  time: Fraction,
+) {
+  about @has_made_room(earlier, start, length), @keeps_sides(earlier, beat, time)
+
+  require @has_made_room(earlier, start, length), order(beat, start) <= 0
+
+  claim @keeps_sides(earlier, beat, time)
 }
