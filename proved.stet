@@ -262,16 +262,12 @@ fn apply(edit piece: Timeline<Text>, edge: Position, change: Edit) -> Bool {
     :add(at) => {
       is_safe = is_ahead(piece.beat_at(at), beat)
       _ = piece.add(at, "")
-      proof piece.keeps_edge(earlier, edge, beat, time, beat)
-      prove if is_safe { piece.keeps_sides(earlier, edge, beat, time) }
       is_safe
     }
     :move(id, to) => {
       event = piece.event(id) else return true
       is_safe = is_ahead(event.beat, beat) == is_ahead(piece.beat_at(to), beat)
       _ = piece.move(id, to)
-      proof piece.keeps_edge(earlier, edge, beat, time, beat)
-      prove if is_safe { piece.keeps_sides(earlier, edge, beat, time) }
       is_safe
     }
     :remove(id) => {
@@ -290,24 +286,16 @@ fn apply(edit piece: Timeline<Text>, edge: Position, change: Edit) -> Bool {
     :remove_tempo_change(at) => {
       is_safe = is_ahead(piece.beat_at(at), beat)
       _ = piece.remove_tempo_change(at)
-      proof piece.keeps_edge(earlier, edge, beat, time, beat)
-      prove if is_safe { piece.keeps_sides(earlier, edge, beat, time) }
       is_safe
     }
     :set_meter(at, meter) => {
-      start = piece.beat_at(at)
-      is_safe = can_set(start, beat, is_counting_in) or edge is not :bar(_)
+      is_safe = can_set(piece.beat_at(at), beat, is_counting_in) or edge is not :bar(_)
       piece.set_meter(at, meter)
-      proof piece.keeps_edge(earlier, edge, beat, time, start)
-      prove if is_safe { piece.keeps_sides(earlier, edge, beat, time) }
       is_safe
     }
     :remove_meter_change(at) => {
-      start = piece.beat_at(at)
-      is_safe = is_ahead(start, beat) or edge is not :bar(_)
+      is_safe = is_ahead(piece.beat_at(at), beat) or edge is not :bar(_)
       _ = piece.remove_meter_change(at)
-      proof piece.keeps_edge(earlier, edge, beat, time, start)
-      prove if is_safe { piece.keeps_sides(earlier, edge, beat, time) }
       is_safe
     }
     :insert_bars(before, count) => {
@@ -345,7 +333,6 @@ pub fn windows_deliver_once_across_safe_edit(
   was_early = was is some(time) and time.is_less_than(opens)
   was_behind = was is some(time) and time.is_less_than(turns)
   first = times_delivered(piece, id, start, edge)
-  prove first == if was_behind and not was_early { 1 } else { 0 }
 
   spec earlier = piece
   if not apply(edit piece, edge, change) { return true }
@@ -359,7 +346,6 @@ pub fn windows_deliver_once_across_safe_edit(
   proof piece.keeps_side_of(earlier, edge, beat, turns, id, now)
   prove if was is none { order(now, turns) >= 0 }
   prove was_behind == (order(now, turns) < 0)
-  prove was_behind == (order(now, reopens) < 0)
   prove second == if order(now, reopens) >= 0 and order(now, closes) < 0 { 1 } else { 0 }
   first + second == 1 or (first + second == 0 and (was_early or is_late))
 }

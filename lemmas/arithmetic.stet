@@ -10,15 +10,10 @@ pub proof fn order_reverses(a: Fraction, b: Fraction) {
 pub proof fn order_is_transitive(a: Fraction, b: Fraction, c: Fraction) {
   about order(a, b), order(b, c)
   claim if order(a, b) <= 0 and order(b, c) <= 0 { order(a, c) == min(order(a, b), order(b, c)) }
-
-  prove gap(a, c) * b.bottom() == gap(a, b) * c.bottom() + gap(b, c) * a.bottom()
 }
 
 pub proof fn order_follows_signs(a: Fraction, b: Fraction) {
   claim if a.top() <= 0 <= b.top() { order(a, b) == (a.top() - b.top()).sign() }
-
-  scaling_keeps_sign(a.top(), b.bottom())
-  scaling_keeps_sign(b.top(), a.bottom())
 }
 
 pub proof fn adding_keeps_order(
@@ -65,8 +60,6 @@ pub proof fn sum_is_past_its_start(sum: Fraction, step: Fraction, start: Fractio
   require is_sum(sum, step, start) or is_sum(sum, start, step)
 
   claim order(sum, start) == step.top().sign()
-
-  prove gap(sum, start) * step.bottom() == step.top() * (start.bottom() * sum.bottom())
 }
 
 pub proof fn multiplying_keeps_sign(product: Fraction, a: Fraction, rate: Fraction) {

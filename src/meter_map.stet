@@ -42,7 +42,6 @@ pub fn MeterMap.beat_at(self, position: BarPosition) -> Fraction fails Refusal {
 
   barline = @barline(position.number)
   length = @beats_per_bar(barline)
-  proof order_follows_signs(position.offset, length)
   if position.offset.sign() < 0 or not position.offset.is_less_than(length) { fail :outside_bar }
   beat = barline.add(position.offset)
   proof order_follows_signs(beat, barline)

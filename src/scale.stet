@@ -76,11 +76,7 @@ pub fn Scale.set_rate(edit self, take beat: Fraction, take rate: Fraction) {
   spec kept = if order(@segments[at].beat, beat) == 0 { at } else { at + 1 }
   later = @segments.split_off(at + 1)
   if @segments[at].beat == beat { @segments[at].rate = rate } else { @append(beat, rate) }
-  for segment in take later {
-    invariant @shares(earlier, kept, until) and @segments.size > kept
-
-    @append(segment.beat, segment.rate)
-  }
+  for segment in take later { @append(segment.beat, segment.rate) }
 
   proof shared_segments_read_alike(self, earlier, kept, until)
   proof all_scales_start_alike(self, earlier, until)
@@ -151,8 +147,10 @@ fn Scale.index_at(self, axis: Axis, point: Fraction) -> Int {
     decreases high - low
     invariant 0 <= low < high <= @segments.size
 
-    // The point is between the starts of segments `low` and `high`.
+    // The point isn't before the start of segment `low`.
     invariant low == 0 or order(@segments[low].start(axis), point) <= 0
+
+    // And it's before the start of segment `high`.
     invariant high == @segments.size or order(point, @segments[high].start(axis)) < 0
 
     middle = (low + high) / 2

@@ -150,7 +150,4 @@ pub proof fn Track.ids_settle_order(self, other: Track, a: EventId, b: EventId) 
     (@has_in_order(a, b) and other.has_in_order(a, b))
       or (@has_in_order(b, a) and other.has_in_order(b, a))
   }
-
-  prove @positions.has(a) == @ids.has(a) and @positions.has(b) == @ids.has(b)
-  prove other.positions.has(a) == other.ids.has(a)
 }

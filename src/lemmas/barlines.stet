@@ -24,6 +24,4 @@ pub proof fn MeterMap.has_one_beat(self, position: BarPosition, a: Fraction, b: 
   require @reads(position, a), @reads(position, b)
 
   claim order(a, b) == 0
-
-  @keeps_position(self, position, a, b, a)
 }

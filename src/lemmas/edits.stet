@@ -26,18 +26,13 @@ proof fn shared_segments_read_alike(scale: Scale, earlier: Scale, count: Int, un
       }
     }
   } by {
-    if at < count - 1 {
-      prove scale.covers(at, beat) and scale.segments[at].reads(beat, value)
-    } else {
-      if at > count {
-        starts_ascend(earlier, count + 1, at)
-        prove earlier.segments[count].leads_to(earlier.segments[count + 1])
-      }
+    // The last shared segment may now end elsewhere, and `until` may be right on its end.
+    if at >= count - 1 {
+      if at > count { starts_ascend(earlier, count + 1, at) }
 
       if at == count { neighbors_meet(earlier, count, beat, value) }
       prove scale.segments[count - 1].reads(beat, value)
       if not scale.covers(count - 1, beat) {
-        prove count < scale.segments.size and order(beat, scale.segments[count].beat) == 0
         neighbors_meet(scale, count, beat, value)
         prove scale.covers(count, beat)
       }
@@ -79,8 +74,6 @@ proof fn reads_equal_fractions(
 
   prove every gain: Fraction {
     if is_sum(x, gain, segment.value) { is_sum(y, gain, segment.value) }
-  } by {
-    equal_sum(x, y, gain, segment.value)
   }
 }
 
@@ -89,7 +82,6 @@ proof fn all_scales_start_alike(scale: Scale, earlier: Scale, until: Fraction) {
   claim if until.top() == 0 { scale.reads_as(earlier, until, has_count_in: false) }
 
   first = scale.segments[0]
-  reads_its_start(first, first.beat)
   prove every beat: Fraction {
     every value: Fraction {
       if until.top() == 0
@@ -102,8 +94,6 @@ proof fn all_scales_start_alike(scale: Scale, earlier: Scale, until: Fraction) {
   } by {
     order_follows_signs(until, beat)
     earlier.keeps_sign(beat, value)
-    order_follows_signs(first.beat, beat)
-    order_follows_signs(first.value, value)
     reads_equal_fractions(first, first.beat, first.value, beat, value)
     prove scale.covers(0, beat)
   }
@@ -115,12 +105,10 @@ pub proof fn Scale.keeps_sign(self, beat: Fraction, value: Fraction) {
 
   first = @segments[0]
   reads_its_start(first, first.beat)
-  prove @covers(0, first.beat) and @reads(first.beat, first.value)
   @keeps_order(beat, value, first.beat, first.value)
   order_follows_signs(first.beat, beat)
   order_follows_signs(beat, first.beat)
   order_follows_signs(first.value, value)
-  order_follows_signs(value, first.value)
 }
 
 proof fn reads_its_start(segment: Segment, zero: Fraction) {
@@ -128,6 +116,4 @@ proof fn reads_its_start(segment: Segment, zero: Fraction) {
   claim segment.reads(segment.beat, segment.value)
 
   zero_changes_nothing(zero, segment.beat)
-  zero_changes_nothing(zero, segment.rate)
-  zero_changes_nothing(zero, segment.value)
 }

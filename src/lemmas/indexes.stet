@@ -11,7 +11,6 @@ proof fn index_shows_change(before: [EventId], after: [EventId], at: Int) {
   indexes_are_unique(before)
   indexes_are_unique(after)
   id = after[at]
-  prove before.has(id)
   passing_lowers_index(before, after, id)
   passing_lowers_index(after, before, id)
 }
@@ -26,17 +25,11 @@ proof fn passing_lowers_index(before: [EventId], after: [EventId], id: EventId) 
         or every other in after { not passes(before, after, id, other) })
   }
 
-  indexes_are_unique(before)
-  indexes_are_unique(after)
-  prove before.has(id)
   if every other in after { not passes(before, after, other, id) } {
-    (was_behind, is_behind) = (before[..index_in(before, id)], after[..index_in(after, id)])
-    prove every other in is_behind {
-      before.has(other) and 0 <= index_in(before, other) < index_in(before, id)
-    }
+    (were_ahead, are_ahead) = (before[..index_in(before, id)], after[..index_in(after, id)])
 
-    pigeonhole(is_behind, other => other, was_behind)
-    prove every other in after { before.has(other) }
+    // Each event that's ahead of it now was ahead of it before.
+    pigeonhole(are_ahead, other => other, were_ahead)
   }
 }
 

@@ -58,10 +58,7 @@ pub proof fn Schedule.can_be_compared(
 
   claim has_same_events(before, after), reverses_no_three(before, after)
 
-  prove every id: EventId { @has(id) == earlier.has(id) } by {
-    @on_beats.ids_settle_order(earlier.on_beats, id, id)
-    @on_clock.ids_settle_order(earlier.on_clock, id, id)
-  }
+  prove every id: EventId { @has(id) == earlier.has(id) }
 
   prove every a in after {
     every b in after {
