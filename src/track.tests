@@ -1,6 +1,8 @@
 import ../fractions { fraction }
 
 fn track_of(events: [(Int, Int)]) -> Track {
+  require Set.of(events.map(event => event.0)).size == events.size
+
   var track = Track.new()
   for (id, position) in events { track.add(EventId(id), fraction(position)) }
   track
