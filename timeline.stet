@@ -172,7 +172,7 @@ pub fn Timeline.size(self) -> Size { @values.size }
 pub fn Timeline.events(self) -> List<Event<T>> {
   from self
   claim result.map(event => event.id) == @schedule.sequence(@clock)
-  claim is_in_order_of_time(result)
+  claim @is_in_order_of_time(result)
 
   @describe(@schedule.sequence(@clock))
 }
@@ -187,26 +187,28 @@ pub fn Timeline.window(self, start: Position, end: Position) -> List<Event<T>> f
     @schedule.delivers(@clock, result.map(event => event.id), @seconds_at(start), @seconds_at(end))
   }
 
-  claim if succeeds { is_in_order_of_time(result) }
+  claim if succeeds { @is_in_order_of_time(result) }
 
   @describe(@schedule.window(@clock, @point_at(start), @point_at(end)))
 }
 
-// Ids rise, so the lower one is of the event that was added first.
-spec fn is_in_order_of_time<T: Owned>(events: [Event<T>]) -> Bool {
-  every j, later in events {
-    every i in 0..j {
-      side = order(events[i].seconds, later.seconds)
-      side < 0 or (side == 0 and events[i].id < later.id)
+// Whether each event has its true time, and they're sorted by that. Ids rise, so of two that tie,
+// the lower one was added first.
+spec fn Timeline.is_in_order_of_time(self, events: [Event<T>]) -> Bool {
+  (every event in events { @schedule.falls_at(@clock, event.id, event.seconds) })
+    and every j, later in events {
+      every i in 0..j {
+        side = order(events[i].seconds, later.seconds)
+        side < 0 or (side == 0 and events[i].id < later.id)
+      }
     }
-  }
 }
 
 fn Timeline.describe(self, ids: [EventId]) -> List<Event<T>> {
   from self
   proved require @schedule.is_sorted(@clock, ids)
   claim result.map(event => event.id) == ids
-  claim is_in_order_of_time(result)
+  claim @is_in_order_of_time(result)
 
   var events = List<Event<T>>()
   for done, id in ids {
