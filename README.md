@@ -83,18 +83,40 @@ Set them before playback starts, or once the edge has reached beat 0.
 ## What's proved
 
 These hold for every call that returns. They're checked for timelines whose values are Text.
+proved.stet states most of them in terms of the calls that you'd make.
 
 - Converting a beat to a time and back returns it exactly, as does the reverse, and a later beat
   always has a later time.
 - Setting or removing a tempo never alters a beat-pinned event's beat or a time-pinned event's time.
+- Setting or removing a meter alters no event's beat or time.
+- Inserting bars leaves each time-pinned event at its time, and each beat-pinned event before the
+  barline on its beat. The other beat-pinned events move by the length of the new bars.
+- `add` and `move` pin their event where you asked, on the scale that you asked for. They and
+  `remove` leave every other event where it was.
+- `events()` has each event once. It and `window` list by time, with ties in the order of adding.
 - A window has each event whose time is inside it once, and no others. So consecutive windows, with
   no edit between them, neither repeat nor skip an event.
+- After an edit that the table above calls safe, the edge has the same beat and time, and no event
+  has crossed it. So the windows on either side of that edit neither repeat nor skip an event.
+- A report has each event that changed order with another, once, and no others. It's in the new
+  order, and its indexes are right. If `remove_tempo_change` returns none, nothing has changed.
 - A meter change in the middle of a bar is refused, and every meter change is always on a barline.
 - A refused edit changes nothing.
+
+**Where the proofs stop.** They take a bar's beat and length from `beat_at` and `meter_at`, and
+those answers are only tested. They hold for whatever tempos and meters the maps have, and don't say
+that an edit left the right ones there. The proof about playback is of one edit between two windows,
+and supposes that neither window is refused, which can only happen to a position given as a bar.
 
 **Checked on every call:** that reducing a fraction leaves no remainder, and that inserting bars
 leaves later meter changes on their barlines. The proofs rely on both checks, which would panic.
 
-**Only tested,** mostly against a slow model (tests/model.tests): the reports, the order of events
-within a list, converting to and from bar numbers, that fractions are in lowest terms, that valid
-edits are accepted, and that each edit puts the event, tempo, meter or bars where you asked.
+**Only tested,** mostly against a slow model that gives positions on all three scales
+(tests/model.tests):
+
+- Converting to and from bar numbers, and reading the maps.
+- That each edit puts tempo and meter changes where you asked, and that events keep their values.
+- That valid tempo and meter edits are accepted, and which refusal an invalid one gets.
+- That fractions are in lowest terms.
+- Playback with many safe edits between its windows, and that each kind of unsafe edit can do harm
+  (proved.tests).
