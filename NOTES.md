@@ -22,6 +22,7 @@ SPEC.md leaves these open. Each has the answer that the package gives today.
 5. After I change a tempo or insert bars, I'm told of every event that changed order with another,
    and of no others.
 6. An edit that's refused changes nothing.
+7. I can release a program that imports the package, whichever of its calls I make.
 
 ## Other rules
 - Positions before beat 0 are a count-in, in the opening tempo and meter, with bars 0, -1 and so on.

@@ -108,8 +108,9 @@ those answers are only tested. They hold for whatever tempos and meters the maps
 that an edit left the right ones there. The proof about playback is of one edit between two windows,
 and supposes that neither window is refused, which can only happen to a position given as a bar.
 
-**Checked on every call:** that reducing a fraction leaves no remainder, and that inserting bars
-leaves later meter changes on their barlines. The proofs rely on both checks, which would panic.
+**Checked on every call:** that reducing a fraction leaves no remainder, that inserting bars leaves
+later meter changes on their barlines, and that the package's helpers are never handed a number with
+the wrong sign or an event twice. The proofs rely on these checks, which would panic.
 
 **Only tested,** mostly against a slow model that gives positions on all three scales
 (tests/model.tests):

@@ -117,7 +117,7 @@ pub fn Fraction.is_whole(self) -> Bool {
 pub fn Fraction.to_float(self) -> F64? { @numerator.divide_to_float(@denominator) }
 
 fn in_lowest_terms(take numerator: Integer, take denominator: Integer) -> Fraction {
-  proved require denominator.value() > 0
+  require denominator.sign() > 0
   claim result.top() * (old denominator).value() == (old numerator).value() * result.bottom()
 
   common = gcd(numerator, denominator)
@@ -126,7 +126,7 @@ fn in_lowest_terms(take numerator: Integer, take denominator: Integer) -> Fracti
 
 // Divides both parts by a factor that they have in common.
 fn canceled(take numerator: Integer, take denominator: Integer, take common: Nat) -> Fraction {
-  proved require denominator.value() > 0
+  require denominator.sign() > 0
   claim result.top() * (old denominator).value() == (old numerator).value() * result.bottom()
 
   if common.to_u64() == 1 { return Fraction { numerator, denominator } }

@@ -206,9 +206,8 @@ spec fn Timeline.is_in_order_of_time(self, events: [Event<T>]) -> Bool {
 
 fn Timeline.describe(self, ids: [EventId]) -> List<Event<T>> {
   from self
-  proved require @schedule.is_sorted(@clock, ids)
   claim result.map(event => event.id) == ids
-  claim @is_in_order_of_time(result)
+  claim if @schedule.is_sorted(@clock, ids) { @is_in_order_of_time(result) }
 
   var events = List<Event<T>>()
   for done, id in ids {

@@ -23,7 +23,7 @@ pub type MeterMap { pub readonly bars: Scale }
   claim every change in @bars.segments { is_integer(change.value) }
 
 pub fn MeterMap.new(beats_per_bar: Fraction) -> MeterMap {
-  proved require beats_per_bar.top() > 0
+  require beats_per_bar.sign() > 0
 
   MeterMap { bars: Scale.new(fraction(1).div(beats_per_bar)) }
 }
@@ -67,7 +67,7 @@ pub fn MeterMap.beats_per_bar(self, beat: Fraction) -> Fraction {
 }
 
 pub fn MeterMap.set(edit self, beat: Fraction, beats_per_bar: Fraction) fails Refusal {
-  proved require beats_per_bar.top() > 0
+  require beats_per_bar.sign() > 0
   claim if fails { identical(self, old self) }
   claim (fails :mid_bar(_)) == (beat.top() >= 0 and not is_integer((old @bars).value_at(beat)))
   claim if succeeds {
@@ -94,7 +94,7 @@ pub fn MeterMap.remove(edit self, beat: Fraction) -> Bool fails Refusal {
 
 // Inserts `length` beats at a barline. They have to make whole bars of the meter that's there.
 pub fn MeterMap.insert_beats(edit self, barline: Fraction, length: Fraction) {
-  proved require length.top() >= 0
+  require length.sign() >= 0
   claim @bars.reads_as(old @bars, until: barline, has_count_in: true)
 
   var bars = @bars

@@ -14,8 +14,10 @@ pub data Reordered { id: EventId, old_index: Int, new_index: Int }
 // could then keep its index. Of any three events, two share a track, and no edit swaps those.
 pub fn reordered(before: [EventId], after: [EventId]) -> List<Reordered> {
   require before.size == after.size
-  proved require has_same_events(before, after), reverses_no_three(before, after)
-  claim is_report(result, before, after)
+
+  spec can_compare = has_same_events(before, after) and reverses_no_three(before, after)
+
+  claim if can_compare { is_report(result, before, after) }
 
   var old_indexes = Map<EventId, Int>()
   for index, id in before {
@@ -40,7 +42,9 @@ pub fn reordered(before: [EventId], after: [EventId]) -> List<Reordered> {
     }
   }
 
-  prove every at, id in after { (before[at] != id) == has_changed_order(before, after, id) } by {
+  prove every at, id in after {
+    if can_compare { (before[at] != id) == has_changed_order(before, after, id) }
+  } by {
     index_shows_change(before, after, at)
   }
 

@@ -27,7 +27,6 @@ fn Segment.value_at(self, beat: Fraction) -> Fraction {
 }
 
 fn Segment.beat_at(self, value: Fraction) -> Fraction {
-  proved require @rate.top() > 0
   claim @reads(result, value)
 
   value.sub(@value).div(@rate).add(@beat)
@@ -41,8 +40,13 @@ pub type Scale { pub readonly segments: List<Segment> }
   // Each segment starts after the one before it, and from the value that that one has reached.
   claim every i in 1..@segments.size { @segments[i - 1].leads_to(@segments[i]) }
 
+  // No edit can fail the check of order in `append`.
+  claim every pub method {
+    before Scale.append(scale, start, _) { order(scale.last_change(), start) < 0 }
+  }
+
 pub fn Scale.new(take rate: Fraction) -> Scale {
-  proved require rate.top() > 0
+  require rate.sign() > 0
 
   Scale { segments: [Segment { beat: fraction(0), value: fraction(0), rate }] }
 }
@@ -66,7 +70,7 @@ pub fn Scale.rate_at(self, beat: Fraction) -> Fraction { @segments[@index_at(:be
 
 // Sets the rate from `beat` until the next change. Later changes stay on their beats.
 pub fn Scale.set_rate(edit self, take beat: Fraction, take rate: Fraction) {
-  proved require beat.top() >= 0, rate.top() > 0
+  require beat.sign() >= 0, rate.sign() > 0
 
   // The opening rate reaches back before beat 0, so setting that one alters earlier readings too.
   claim @reads_as(old self, until: old beat, has_count_in: (old beat).top() > 0)
@@ -108,7 +112,7 @@ pub fn Scale.remove_change(edit self, beat: Fraction) -> Bool {
 
 // Inserts `length` beats at `beat`, at the rate that's in force there.
 pub fn Scale.insert_beats(edit self, beat: Fraction, length: Fraction) {
-  proved require length.top() >= 0
+  require length.sign() >= 0
   claim @reads_as(old self, until: beat, has_count_in: true)
 
   spec earlier = self
@@ -126,8 +130,9 @@ pub fn Scale.insert_beats(edit self, beat: Fraction, length: Fraction) {
   proof shared_segments_read_alike(self, earlier, kept, beat)
 }
 
+// allow(slow-guard): comparing two fractions costs less than working out the value.
 fn Scale.append(edit self, take beat: Fraction, take rate: Fraction) {
-  proved require order(@last_change(), beat) < 0, rate.top() > 0
+  require @segments[@segments.size - 1].beat.is_less_than(beat), rate.sign() > 0
   claim identical(@last_change(), old beat)
   claim identical(@segments[..@segments.size - 1], old @segments)
 

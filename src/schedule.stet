@@ -45,7 +45,7 @@ pub fn Schedule.remove(edit self, id: EventId) {
 
 // Makes room for `length` new beats at `start`, by moving the events that are pinned to later ones.
 pub fn Schedule.insert_beats(edit self, start: Fraction, length: Fraction) {
-  proved require length.top() >= 0
+  require length.sign() >= 0
   claim every id: EventId { @has(id) == (old self).has(id) }
   claim @has_made_room(old self, start, length)
   claim @keeps_track_order(old self)
@@ -71,8 +71,10 @@ pub fn Schedule.sequence(self, clock: Scale) -> List<EventId> {
 
 // Returns the events that are at or after `start` and before `end`, in order.
 pub fn Schedule.window(self, clock: Scale, start: Point, end: Point) -> List<EventId> {
-  proved require clock.reads(start.beat, start.seconds), clock.reads(end.beat, end.seconds)
-  claim @delivers(clock, result, start.seconds, end.seconds)
+  claim if clock.reads(start.beat, start.seconds) and clock.reads(end.beat, end.seconds) {
+    @delivers(clock, result, start.seconds, end.seconds)
+  }
+
   claim @is_sorted(clock, result)
 
   @merge(
@@ -85,14 +87,14 @@ pub fn Schedule.window(self, clock: Scale, start: Point, end: Point) -> List<Eve
 // Interleaves a stretch of each track. A piece usually has far more notes than timed cues, so only
 // the cues are converted, and each is placed by a binary search.
 fn Schedule.merge(self, clock: Scale, by_beat: [EventId], by_time: [EventId]) -> List<EventId> {
-  proved require is_in_order(@on_beats.positions, by_beat)
-  proved require is_in_order(@on_clock.positions, by_time)
+  spec are_in_order =
+    is_in_order(@on_beats.positions, by_beat) and is_in_order(@on_clock.positions, by_time)
 
   claim every id: EventId {
     result.count_of(id) == by_beat.count_of(id) + by_time.count_of(id)
   }
 
-  claim @is_sorted(clock, result)
+  claim if are_in_order { @is_sorted(clock, result) }
 
   var merged = List<EventId>(), rest = by_beat
   for done, id in by_time {
@@ -101,19 +103,28 @@ fn Schedule.merge(self, clock: Scale, by_beat: [EventId], by_time: [EventId]) ->
         == by_beat.count_of(other) + by_time[..done].count_of(other)
     }
 
-    invariant is_in_order(@on_beats.positions, rest) and @is_sorted(clock, merged)
-    invariant every a in merged {
-      every b in rest { @comes_first(clock, a, b) }
+    invariant if are_in_order {
+      is_in_order(@on_beats.positions, rest) and @is_sorted(clock, merged)
     }
 
-    invariant every a in merged {
-      every later in done..by_time.size { @comes_first(clock, a, by_time[later]) }
+    invariant if are_in_order {
+      every a in merged {
+        every b in rest { @comes_first(clock, a, b) }
+      }
+    }
+
+    invariant if are_in_order {
+      every a in merged {
+        every later in done..by_time.size { @comes_first(clock, a, by_time[later]) }
+      }
     }
 
     beat = clock.beat_at(@on_clock.positions[id])
     earlier = @on_beats.count_before(rest, beat, id)
     prove every i, other in rest {
-      if i < earlier { @comes_first(clock, other, id) } else { @comes_first(clock, id, other) }
+      if are_in_order {
+        if i < earlier { @comes_first(clock, other, id) } else { @comes_first(clock, id, other) }
+      }
     } by {
       beat_settles_order(self, clock, other, id, beat)
     }

@@ -20,7 +20,7 @@ pub fn Track.new() -> Track {
 }
 
 pub fn Track.add(edit self, id: EventId, take position: Fraction) {
-  proved require not @positions.has(id)
+  require not @positions.has(id)
   claim every other: EventId {
     other == id or identical(@positions.get(other), (old @positions).get(other))
   }
@@ -49,7 +49,7 @@ pub fn Track.remove(edit self, id: EventId) {
 
 // Moves each event that's at or after `start` later by `length`.
 pub fn Track.delay(edit self, start: Fraction, length: Fraction) {
-  proved require length.top() >= 0
+  require length.sign() >= 0
   claim every id: EventId { @positions.has(id) == (old @positions).has(id) }
   claim @ids == old @ids
   claim every id, was in old @positions { is_delayed(was, @positions[id], start, length) }
