@@ -4,7 +4,7 @@
 # package would break it, since each importer has to prove those again.
 set -eu
 
-printed=$(test/support/release_importer.sh <<'END'
+printed=$(scripts/release_importer.sh <<'END'
 import music/timeline { Meter, Tempo, Timeline, bar, bars_of, beat, bpm, seconds }
 import music/timeline/fractions { Fraction, fraction }
 

@@ -3,7 +3,7 @@
 # that it needs, without the saved searches in proofs/.
 set -eu
 
-test/support/release_importer.sh <<'END'
+scripts/release_importer.sh <<'END'
 import music/timeline { Fraction, Timeline, bars_of, bpm }
 import music/timeline/fractions { fraction }
 

@@ -4,6 +4,6 @@ set -eu
 
 block() { sed -n "/^\`\`\`$1\$/,/^\`\`\`\$/p" README.md | sed '1d;$d'; }
 
-printed=$(block stet | test/support/release_importer.sh)
+printed=$(block stet | scripts/release_importer.sh)
 echo "$printed"
 [ "$(echo "$printed" | sed '1,/^release: passed/d')" = "$(block text)" ]
