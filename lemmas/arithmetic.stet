@@ -29,9 +29,18 @@ pub proof fn adding_keeps_order(
 
   claim order(x, y) == order(a, b)
 
-  prove gap(x, y) * (a.bottom() * b.bottom() * step.bottom())
-    == gap(a, b) * (x.bottom() * y.bottom() * step.bottom())
-  scaling_keeps_sign(gap(a, b), x.bottom() * y.bottom() * step.bottom())
+  (left, right) = (a.bottom() * b.bottom() * step.bottom(), x.bottom() * y.bottom() * step.bottom())
+
+  // This is spelled out because an importer's proof has no saved search to go on.
+  prove gap(x, y) * left == gap(a, b) * right by {
+    prove x.top() * y.bottom() * left
+      == (a.top() * step.bottom() + step.top() * a.bottom()) * x.bottom() * y.bottom() * b.bottom()
+    prove y.top() * x.bottom() * left
+      == (b.top() * step.bottom() + step.top() * b.bottom()) * x.bottom() * y.bottom() * a.bottom()
+  }
+
+  scaling_keeps_sign(gap(x, y), left)   // So the left side has the sign of x - y,
+  scaling_keeps_sign(gap(a, b), right)  // and the right side has that of a - b.
 }
 
 pub proof fn multiplying_keeps_order(
