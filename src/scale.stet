@@ -130,13 +130,15 @@ pub fn Scale.insert_beats(edit self, beat: Fraction, length: Fraction) {
   proof shared_segments_read_alike(self, earlier, kept, beat)
 }
 
-// allow(slow-guard): comparing two fractions costs less than working out the value.
 fn Scale.append(edit self, take beat: Fraction, take rate: Fraction) {
-  require @segments[@segments.size - 1].beat.is_less_than(beat), rate.sign() > 0
+  require rate.sign() > 0
   claim identical(@last_change(), old beat)
   claim identical(@segments[..@segments.size - 1], old @segments)
 
-  value = @segments[@segments.size - 1].value_at(beat)
+  // A `require` would run before the call began, leaving Scale's claim about it nothing to prove.
+  last = @segments[@segments.size - 1]
+  if not last.beat.is_less_than(beat) { panic("changes are appended in order") }
+  value = last.value_at(beat)
   @segments.push(Segment { beat, value, rate })
 }
 
