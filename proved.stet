@@ -336,7 +336,7 @@ pub fn windows_deliver_once_across_safe_edit(
 
   spec earlier = piece
   if not apply(edit piece, edge, change) { return true }
-  prove piece.keeps_sides(earlier, edge, beat, turns)
+  prove piece.keeps_sides(earlier, edge, beat, turns)  // No event has crossed the edge.
 
   (reopens, closes) = (piece.seconds_at(edge), piece.seconds_at(end))
   prove order(reopens, turns) == 0

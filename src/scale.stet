@@ -152,7 +152,7 @@ fn Scale.index_at(self, axis: Axis, point: Fraction) -> Int {
   var low = 0, high: Int = @segments.size
   while high - low > 1 {
     decreases high - low
-    invariant 0 <= low < high <= @segments.size
+    invariant 0 <= low < high <= @segments.size  // At least one segment is left.
 
     // The point isn't before the start of segment `low`.
     invariant low == 0 or order(@segments[low].start(axis), point) <= 0

@@ -107,7 +107,6 @@ pub proof fn Scale.keeps_sign(self, beat: Fraction, value: Fraction) {
   reads_its_start(first, first.beat)
   @keeps_order(beat, value, first.beat, first.value)
   order_follows_signs(first.beat, beat)
-  order_follows_signs(beat, first.beat)
   order_follows_signs(first.value, value)
 }
 

@@ -67,6 +67,8 @@ pub proof fn Schedule.can_be_compared(
   } by {
     prove before.has(a) and before.has(b)
     prove @comes_first(clock, a, b) and earlier.comes_first(earlier_clock, b, a)
+
+    // Neither track can have swapped two of its own events.
     @on_beats.ids_settle_order(earlier.on_beats, a, b)
     @on_clock.ids_settle_order(earlier.on_clock, a, b)
   }
