@@ -11,7 +11,15 @@ SPEC.md leaves these open. Each has the answer that the package gives today.
   too. The alternative is to slide that change off the music that it was written for.
 - **Do consecutive windows deliver each event once if the timeline is edited between them?** Only
   for the edits that README.md lists as safe. The others aren't refused, since a timeline doesn't
-  know where playback is. One of them is setting the opening tempo during a count-in.
+  know where playback is. One of them is setting the opening tempo during a count-in. Another is a
+  tempo slider that edits beat 0: going from 120 to 60 bpm after 4 seconds plays beats 4 to 7 again,
+  and the report is empty. The alternative is a playhead that remembers what it has delivered.
+- **Should many tempo changes be made in one call?** There's no such call. Each change compares the
+  order of all the events, so a ramp of 100 steps in a piece with 110,000 events, 10,000 of them
+  time-pinned, takes 4 to 10 seconds. The alternative is one call for the ramp, with one report.
+- **Does a tempo or meter change that's placed by a time or a bar stay there?** No, it's pinned to
+  its beat. One that's set at 10 seconds is at 20 once the tempo before it is halved, and has to be
+  removed there. The alternative is to give changes a pin, as events have.
 
 ## Rules that always hold
 1. A beat that I convert to a time and back is exactly the beat that I started with.
@@ -29,7 +37,6 @@ SPEC.md leaves these open. Each has the answer that the package gives today.
   It can hold events, but no tempo change, meter change or inserted bar.
 - The opening tempo and meter can be replaced, but not removed.
 - A tempo holds until the next change. A ramp has to be written as many small changes.
-- Tempo and meter changes are pinned to their beats, even if they were placed by a time or a bar.
 - A change that repeats the tempo or meter before it is kept, and so limits later edits to that one.
 - To bar a passage afresh ahead of another meter change, go by way of short bars that fit both ways.
 - Inserted bars take the meter and the opening tempo of the bar that they come before. A change on

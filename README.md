@@ -60,7 +60,9 @@ zero is the caller's bug, and panics.
 
 Conversions and windows use binary searches. A report compares the order of all the events, so load
 a tempo map before its events. With 110,000 events and 1,000 tempos, a short window took 6 to 20
-microseconds, and a tempo change 0.1 to 0.2 seconds (test/large_piece.stet).
+microseconds, and a tempo change 0.1 to 0.3 seconds (test/large_piece.stet). Each step of a ramp
+costs that much. Adding or removing an event shifts the later ones in a list, so add a very large
+piece in order: 100,000 events in reverse took a second, and 400,000 took 16.
 
 ## Editing during playback
 
@@ -83,7 +85,8 @@ Set them before playback starts, or once the edge has reached beat 0.
 ## What's proved
 
 These hold for every call that returns. They're checked for timelines whose values are Text.
-proved.stet states most of them in terms of the calls that you'd make.
+proved.stet states most of them in terms of the calls that you'd make. Your own release proves none
+of them again, unless you write a claim that relies on one.
 
 - Converting a beat to a time and back returns it exactly, as does the reverse, and a later beat
   always has a later time.
@@ -115,7 +118,8 @@ the wrong sign or an event twice. The proofs rely on these checks, which would p
 **Only tested,** mostly against a slow model that gives positions on all three scales
 (tests/model.tests):
 
-- Converting to and from bar numbers, and reading the maps.
+- Converting to and from bar numbers, bpm and floats, and reading the maps and `size()`.
+- That an event in a listing has the right beat, pin and value. The proofs cover its id and time.
 - That each edit puts tempo and meter changes where you asked, and that events keep their values.
 - That valid tempo and meter edits are accepted, and which refusal an invalid one gets.
 - That fractions are in lowest terms.
