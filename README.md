@@ -105,6 +105,9 @@ of them again, unless you write a claim that relies on one.
   order, and its indexes are right. If `remove_tempo_change` returns none, nothing has changed.
 - A meter change in the middle of a bar is refused, and every meter change is always on a barline.
 - A refused edit changes nothing.
+- No call trips the package's internal checks: its helpers are never handed a number with the wrong
+  sign, and an event is never put on a track that already has it. This is also about calls that
+  don't return.
 
 **Where the proofs stop.** They take a bar's beat and length from `beat_at` and `meter_at`, and
 those answers are only tested. They hold for whatever tempos and meters the maps have, and don't say
@@ -112,8 +115,8 @@ that an edit left the right ones there. The proof about playback is of one edit 
 and supposes that neither window is refused, which can only happen to a position given as a bar.
 
 **Checked on every call:** that reducing a fraction leaves no remainder, that inserting bars leaves
-later meter changes on their barlines, and that the package's helpers are never handed a number with
-the wrong sign or an event twice. The proofs rely on these checks, which would panic.
+later meter changes on their barlines, and that an event which is looked up in the middle of a
+listing or a report is there. The proofs rely on these checks, which would panic.
 
 **Only tested,** mostly against a slow model that gives positions on all three scales
 (tests/model.tests):

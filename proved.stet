@@ -1,6 +1,11 @@
 // The package's promises, as laws about the calls that a user makes. This file is only here for its
 // proofs, and users can't import it.
 
+// This proves that no call in the package breaks a `require`, such as those on signs and on
+// repeated events. It covers every module from here. In timeline.stet, each importer would prove it
+// again.
+must only panic explicitly
+
 import ./fractions { fraction, is_sum, order }
 import ./src/reordering { is_report }
 import ./timeline { EventId, Fraction, Meter, Pin, Position, Tempo, Timeline, bar }

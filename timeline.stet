@@ -32,10 +32,10 @@ pub type Timeline<T: Owned> {
   meters: MeterMap,
   schedule: Schedule,
   values: Map<EventId, T>,
-  next_id: EventId,
+  next_id: Int,
 }
   claim every id: EventId { @values.has(id) == @schedule.has(id) }
-  claim every id, _ in @values { id < @next_id }
+  claim every id, _ in @values { Int(id) < @next_id }
 
   // An edit that's refused changes nothing.
   claim every pub method except [value, remove] {
@@ -117,7 +117,7 @@ pub fn Timeline.add(edit self, at: Position, take value: T) -> EventId fails Ref
     @schedule.has_put(old @schedule, result, (old self).pin_for(at))
   }
 
-  id = @next_id
+  id = EventId(@next_id)
   (pin, position) = @pin_for(at)
   @schedule.put(id, pin, position)
   @values[id] = value

@@ -38,7 +38,8 @@ pub fn reordered(before: [EventId], after: [EventId]) -> List<Reordered> {
     }
 
     if before[index] != id {
-      report.push(Reordered { id, old_index: old_indexes[id], new_index: index })
+      old_index = old_indexes.get(id) else panic("both orders have the same events")
+      report.push(Reordered { id, old_index, new_index: index })
     }
   }
 

@@ -27,6 +27,7 @@ fn Segment.value_at(self, beat: Fraction) -> Fraction {
 }
 
 fn Segment.beat_at(self, value: Fraction) -> Fraction {
+  require @rate.sign() > 0
   claim @reads(result, value)
 
   value.sub(@value).div(@rate).add(@beat)

@@ -65,6 +65,7 @@ pub fn Schedule.locate(self, clock: Scale, id: EventId) -> (Pin, Point)? {
 // Returns every event, in order.
 pub fn Schedule.sequence(self, clock: Scale) -> List<EventId> {
   claim @lists(clock, result)
+  claim result.size == @on_beats.ids.size + @on_clock.ids.size
 
   @merge(clock, @on_beats.ids, @on_clock.ids)
 }
@@ -94,10 +95,12 @@ fn Schedule.merge(self, clock: Scale, by_beat: [EventId], by_time: [EventId]) ->
     result.count_of(id) == by_beat.count_of(id) + by_time.count_of(id)
   }
 
+  claim result.size == by_beat.size + by_time.size
   claim if are_in_order { @is_sorted(clock, result) }
 
   var merged = List<EventId>(), rest = by_beat
   for done, id in by_time {
+    invariant merged.size + rest.size == by_beat.size + done
     invariant every other: EventId {
       merged.count_of(other) + rest.count_of(other)
         == by_beat.count_of(other) + by_time[..done].count_of(other)
@@ -119,7 +122,7 @@ fn Schedule.merge(self, clock: Scale, by_beat: [EventId], by_time: [EventId]) ->
       }
     }
 
-    beat = clock.beat_at(@on_clock.positions[id])
+    beat = clock.beat_at(@on_clock.position(id))
     earlier = @on_beats.count_before(rest, beat, id)
     prove every i, other in rest {
       if are_in_order {

@@ -47,6 +47,10 @@ pub fn Track.remove(edit self, id: EventId) {
   _ = @positions.swap_remove(id)
 }
 
+pub fn Track.position(self, id: EventId) -> read Fraction {
+  @positions.get(id) else panic("a stretch of a track has only that track's events")
+}
+
 // Moves each event that's at or after `start` later by `length`.
 pub fn Track.delay(edit self, start: Fraction, length: Fraction) {
   require length.sign() >= 0
@@ -101,7 +105,7 @@ pub fn Track.count_before(self, run: [EventId], position: Fraction, rival: Event
     invariant high == run.size or not precedes(@positions, run[high], position, rival)
 
     middle = (low + high) / 2
-    side = @positions[run[middle]].compare(position)
+    side = @position(run[middle]).compare(position)
     if side < 0 or (side == 0 and rival is some(other) and run[middle] < other) {
       low = middle + 1
     } else {
