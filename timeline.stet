@@ -3,10 +3,11 @@
 
 pub module
 
-part units, lemmas/playback
+part units, playheads, lemmas/playback
 
 import ./fractions { fraction, is_integer, order }
 import ./src/meter_map { MeterMap }
+import ./src/playhead { Playhead }
 import ./src/refusal
 import ./src/reordering { is_report, reordered }
 import ./src/scale { Scale }
@@ -33,6 +34,8 @@ pub type Timeline<T: Owned> {
   schedule: Schedule,
   values: Map<EventId, T>,
   next_id: Int,
+  playheads: Map<PlayheadId, Playhead>,
+  next_playhead: Int,
 }
   claim every id: EventId { @values.has(id) == @schedule.has(id) }
   claim every id, _ in @values { Int(id) < @next_id }
@@ -50,6 +53,8 @@ pub fn Timeline.new(tempo: Tempo, meter: Meter) -> Timeline<T> {
     schedule: Schedule.new(),
     values: Map(),
     next_id: 1,
+    playheads: Map(),
+    next_playhead: 1,
   }
 }
 
@@ -226,7 +231,7 @@ fn Timeline.describe(self, ids: [EventId]) -> List<Event<T>> {
 // At beat 0, it sets the count-in's tempo too. Returns the events that now fall in a different
 // order.
 pub fn Timeline.set_tempo(edit self, at: Position, tempo: Tempo) -> List<Reordered> fails Refusal {
-  claim identical(self, Timeline { ..old self, clock: @clock })
+  claim identical(self, Timeline { ..old self, clock: @clock, playheads: @playheads })
   claim if succeeds {
     until = (old self).beat_at(at)
     @clock.reads_as(old @clock, until, has_count_in: until.top() > 0)
@@ -241,13 +246,14 @@ pub fn Timeline.set_tempo(edit self, at: Position, tempo: Tempo) -> List<Reorder
   if start.sign() < 0 { fail :before_start }
   old_order = @schedule.sequence(@clock)
   @clock.set_rate(start, tempo.seconds_per_beat)
+  for _, edit playhead in @playheads { playhead.follow(@clock) }
   reordered(old_order, @schedule.sequence(@clock))
 }
 
 // Lets the tempo before `at` carry on. Returns the events that now fall in a different order, or
 // none if no change is there, as at beat 0.
 pub fn Timeline.remove_tempo_change(edit self, at: Position) -> List<Reordered>? fails Refusal {
-  claim identical(self, Timeline { ..old self, clock: @clock })
+  claim identical(self, Timeline { ..old self, clock: @clock, playheads: @playheads })
   claim if succeeds {
     @clock.reads_as(old @clock, (old self).beat_at(at), has_count_in: true)
   }
@@ -263,6 +269,7 @@ pub fn Timeline.remove_tempo_change(edit self, at: Position) -> List<Reordered>?
   start = @beat_at(at)
   old_order = @schedule.sequence(@clock)
   if not @clock.remove_change(start) { return none }
+  for _, edit playhead in @playheads { playhead.follow(@clock) }
   reordered(old_order, @schedule.sequence(@clock))
 }
 
@@ -348,5 +355,10 @@ pub fn Timeline.insert_bars(edit self, before: Int, count: Size = 1) -> List<Reo
   @meters.insert_beats(barline, length)
   @clock.insert_beats(barline, length)
   @schedule.insert_beats(barline, length)
+  for _, edit playhead in @playheads {
+    playhead.insert_beats(barline, length)
+    playhead.follow(@clock)
+  }
+
   reordered(old_order, @schedule.sequence(@clock))
 }
