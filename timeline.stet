@@ -143,6 +143,7 @@ pub fn Timeline.move(edit self, id: EventId, to: Position) -> Bool fails Refusal
 
   (pin, position) = @pin_for(to)
   if not @values.has(id) { return false }
+  for _, edit playhead in @playheads { playhead.before_move(@schedule, id, pin, position) }
   @schedule.put(id, pin, position)
   true
 }
@@ -153,6 +154,7 @@ fn Timeline.pin_for(self, position: Position) -> (Pin, Fraction) fails Refusal {
 
 // Takes an event out and returns its value, or none if there's no such event.
 pub fn Timeline.remove(edit self, id: EventId) -> T? {
+  for _, edit playhead in @playheads { playhead.forget(id) }
   @schedule.remove(id)
   @values.swap_remove(id)
 }
@@ -246,7 +248,7 @@ pub fn Timeline.set_tempo(edit self, at: Position, tempo: Tempo) -> List<Reorder
   if start.sign() < 0 { fail :before_start }
   old_order = @schedule.sequence(@clock)
   @clock.set_rate(start, tempo.seconds_per_beat)
-  for _, edit playhead in @playheads { playhead.follow(@clock) }
+  for _, edit playhead in @playheads { playhead.follow(@schedule, @clock) }
   reordered(old_order, @schedule.sequence(@clock))
 }
 
@@ -269,7 +271,7 @@ pub fn Timeline.remove_tempo_change(edit self, at: Position) -> List<Reordered>?
   start = @beat_at(at)
   old_order = @schedule.sequence(@clock)
   if not @clock.remove_change(start) { return none }
-  for _, edit playhead in @playheads { playhead.follow(@clock) }
+  for _, edit playhead in @playheads { playhead.follow(@schedule, @clock) }
   reordered(old_order, @schedule.sequence(@clock))
 }
 
@@ -357,7 +359,7 @@ pub fn Timeline.insert_bars(edit self, before: Int, count: Size = 1) -> List<Reo
   @schedule.insert_beats(barline, length)
   for _, edit playhead in @playheads {
     playhead.insert_beats(barline, length)
-    playhead.follow(@clock)
+    playhead.follow(@schedule, @clock)
   }
 
   reordered(old_order, @schedule.sequence(@clock))

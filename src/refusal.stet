@@ -10,6 +10,7 @@ pub type Refusal =
   | strands_meter_change(Fraction)  // The later change at this beat would lose its barline.
   | outside_bar
   | bar_number_too_large
+  | step_backward
 
 Refusal is Shown {
   fn text(self) -> Text {
@@ -21,6 +22,7 @@ Refusal is Shown {
       :strands_meter_change(beat) => "the meter change at beat {beat} would be left inside a bar"
       :outside_bar => "an offset has to be at least 0 and less than the length of its bar"
       :bar_number_too_large => "the bar's number doesn't fit in 64 bits"
+      :step_backward => "a playhead can jump backward, but can't step backward"
     }
   }
 }

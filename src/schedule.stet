@@ -14,6 +14,11 @@ pub type Pin = beat | time
 // One point, on both scales.
 pub data Point { beat: Fraction, seconds: Fraction }
 
+// Whether this point is after a position on the scale of `pin`.
+pub fn Point.is_past(self, pin: Pin, position: Fraction) -> Bool {
+  position.is_less_than(if pin is :beat { @beat } else { @seconds })
+}
+
 pub type Schedule { on_beats: Track, on_clock: Track }
   claim every id: EventId {
     not (@on_beats.positions.has(id) and @on_clock.positions.has(id))
@@ -85,8 +90,26 @@ pub fn Schedule.window(self, clock: Scale, start: Point, end: Point) -> List<Eve
   )
 }
 
-// Interleaves a stretch of each track. A piece usually has far more notes than timed cues, so only
-// the cues are converted, and each is placed by a binary search.
+// Returns the events that are at or after `start` and before `end` on their own scales, unsorted.
+// It needs no tempo map, so the two points can be from different ones.
+pub fn Schedule.between(self, start: Point, end: Point) -> List<EventId> {
+  var ids = copy @on_beats.between(start.beat, end.beat)
+  ids.extend(@on_clock.between(start.seconds, end.seconds))
+  ids
+}
+
+pub fn Schedule.is_behind(self, id: EventId, point: Point) -> Bool {
+  (@on_beats.positions.get(id) is some(beat) and point.is_past(:beat, beat))
+    or (@on_clock.positions.get(id) is some(time) and point.is_past(:time, time))
+}
+
+// Returns these events in order.
+pub fn Schedule.arrange(self, clock: Scale, ids: Set<EventId>) -> List<EventId> {
+  @merge(clock, @on_beats.arrange(ids), @on_clock.arrange(ids))
+}
+
+// Interleaves some events of each track. A piece usually has far more notes than timed cues, so
+// only the cues are converted, and each is placed by a binary search.
 fn Schedule.merge(self, clock: Scale, by_beat: [EventId], by_time: [EventId]) -> List<EventId> {
   spec are_in_order =
     is_in_order(@on_beats.positions, by_beat) and is_in_order(@on_clock.positions, by_time)

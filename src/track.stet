@@ -48,7 +48,7 @@ pub fn Track.remove(edit self, id: EventId) {
 }
 
 pub fn Track.position(self, id: EventId) -> read Fraction {
-  @positions.get(id) else panic("a stretch of a track has only that track's events")
+  @positions.get(id) else panic("a run of events is taken from its own track")
 }
 
 // Moves each event that's at or after `start` later by `length`.
@@ -90,7 +90,18 @@ pub fn Track.between(self, start: Fraction, end: Fraction) -> [EventId] {
   @ids[low..high]
 }
 
-// Counts the events in `run`, which is a stretch of `ids`, that come before `position`. Those
+// Returns those of `events` that are on this track, in order. They mostly come in order already, so
+// few have to be shifted.
+pub fn Track.arrange(self, events: Set<EventId>) -> List<EventId> {
+  var run = List<EventId>()
+  for id in events {
+    if @positions.get(id) is some(position) { run.insert(@count_before(run, position, id), id) }
+  }
+
+  run
+}
+
+// Counts the events in `run`, which is some of `ids` in order, that come before `position`. Those
 // that are exactly there count only if their ids are below `rival`.
 pub fn Track.count_before(self, run: [EventId], position: Fraction, rival: EventId? = none) -> Int {
   claim 0 <= result <= run.size

@@ -1,4 +1,6 @@
-import timeline { PlayheadId, Timeline, bar, bars_of, beat, bpm, seconds }
+import timeline { Delivery, EventId, Fraction, PlayheadId, Position, Timeline }
+import timeline { bar, bars_of, beat, bpm, seconds }
+import timeline/fractions { fraction }
 
 // 120 bpm and 4 beats to a bar, with notes N0 to N15 on beats 0 to 15, cue A at 3 s and B at 5 s.
 fn scene() -> Timeline<Text> {
@@ -12,6 +14,26 @@ fn scene() -> Timeline<Text> {
 fn place(piece: Timeline<Text>, id: PlayheadId) -> Text? {
   at = try piece.playhead(id)
   "{at.pin}: beat {at.beat}, {at.seconds} s"
+}
+
+fn id_of(piece: Timeline<Text>, name: Str) -> EventId {
+  piece.events().first_where(event => event.value == name)?.id else panic("no such event")
+}
+
+// An event that's late has the seconds after it, as in "B+3".
+fn name_of(due: Delivery<Text>) -> Text {
+  if due.lateness == fraction(0) { due.event.value } else { "{due.event.value}+{due.lateness}" }
+}
+
+// These two return the names that a step delivers, or none if there's no such playhead.
+fn step_to(edit piece: Timeline<Text>, id: PlayheadId, end: Position) -> Text? {
+  var heard = List<Text>()
+  if piece.step_to(id, end, due => heard.push(name_of(due))) { heard.join(" ") } else { none }
+}
+
+fn step_by(edit piece: Timeline<Text>, id: PlayheadId, duration: Fraction) -> Text? {
+  var heard = List<Text>()
+  if piece.step_by(id, duration, due => heard.push(name_of(due))) { heard.join(" ") } else { none }
 }
 
 test "a playhead is pinned as an event would be, when it starts and when it jumps" {
@@ -68,16 +90,134 @@ test "a discarded playhead does nothing and says so, even after another is start
 
   (before, to) = (copy piece, each(beat(9), beat(-9), bar(1, 9)))
   expect piece.playhead(head) is none and not piece.jump(head, to)
+  expect step_to(edit piece, head, to) is none
+    and step_by(edit piece, head, fraction(each(1, -1))) is none
   expect not piece.discard_playhead(head) and piece == before
 }
 
 test "a refused call changes no playhead" {
   var piece = scene()
   head = piece.start_playhead(seconds(1))
+  _ = piece.move(id_of(piece, "N5"), beat(0))
   before = copy piece
   expect piece.start_playhead(bar(1, 4)) fails :outside_bar
   expect piece.jump(head, bar(1, 4)) fails :outside_bar
+  expect step_to(edit piece, head, bar(1, 4)) fails :outside_bar
+  expect step_to(edit piece, head, beat(1)) fails :step_backward
+  expect piece.move(id_of(piece, "N9"), bar(1, 4)) fails :outside_bar
   expect piece.set_tempo(beat(-1), bpm(60)) fails :before_start
   expect piece.insert_bars(0) fails :before_start
   expect piece == before
+}
+
+test "steps deliver what's before their end, and can't go backward" {
+  var piece = scene()
+  head = piece.start_playhead(beat(0))
+  expect step_by(edit piece, head, fraction(2)) == "N0 N1 N2 N3"
+  expect step_to(edit piece, head, bar(3)) == "N4 N5 N6 A N7"
+  expect step_by(edit piece, head, fraction(0)) == ""
+  expect step_to(edit piece, head, seconds(3)) fails :step_backward
+  expect step_by(edit piece, head, fraction(-1)) fails :step_backward
+  expect place(piece, head) == "beat: beat 8, 4 s"
+}
+
+test "a slower tempo makes a cue late for the music, and a jump forgets what was delivered" {
+  var piece = scene()
+  head = piece.start_playhead(beat(0))
+  _ = step_by(edit piece, head, fraction(4))
+  _ = piece.set_tempo(beat(0), bpm(60))
+  expect place(piece, head) == "beat: beat 8, 8 s"
+  expect step_by(edit piece, head, fraction(1)) == "B+3 N8"
+  expect piece.jump(head, seconds(5)) and place(piece, head) == "time: beat 5, 5 s"
+  expect step_by(edit piece, head, fraction(1)) == "N5 B"
+}
+
+test "a slower tempo replays no note for a film" {
+  var piece = scene()
+  head = piece.start_playhead(seconds(0))
+  _ = step_by(edit piece, head, fraction(4))
+  _ = piece.set_tempo(beat(0), bpm(60))
+  expect place(piece, head) == "time: beat 4, 4 s"
+  expect step_to(edit piece, head, seconds(9)) == "B N8"
+}
+
+test "a faster tempo makes notes late for a film" {
+  var piece = scene()
+  head = piece.start_playhead(seconds(0))
+  _ = step_by(edit piece, head, fraction(4))
+  _ = piece.set_tempo(beat(0), bpm(240))
+  expect place(piece, head) == "time: beat 16, 4 s"
+  expect step_by(edit piece, head, fraction(0))
+    == "N8+2 N9+7/4 N10+3/2 N11+5/4 N12+1 N13+3/4 N14+1/2 N15+1/4"
+}
+
+test "an inserted bar makes a cue late for the music, and replays no note for a film" {
+  var piece = scene()
+  (music, film) = (piece.start_playhead(beat(0)), piece.start_playhead(seconds(0)))
+  for head in [music, film] { _ = step_by(edit piece, head, fraction(4)) }
+  _ = piece.insert_bars(2)
+  expect place(piece, music) == "beat: beat 12, 6 s"
+  expect step_by(edit piece, music, fraction(5, 2)) == "B+1 N8 N9 N10 N11 N12"
+  expect place(piece, film) == "time: beat 8, 4 s"
+  expect step_by(edit piece, film, fraction(5, 2)) == "B N8"
+}
+
+test "a playhead on the barline plays the inserted bar" {
+  var piece = scene()
+  head = piece.start_playhead(beat(0))
+  _ = step_to(edit piece, head, bar(3))
+  _ = piece.insert_bars(3)
+  expect place(piece, head) == "beat: beat 8, 4 s"
+  expect step_by(edit piece, head, fraction(2)) == "B"
+}
+
+test "an event is owed once it has been ahead, until it's delivered or removed" {
+  var piece = scene()
+  head = piece.start_playhead(beat(8))
+  _ = piece.add(beat(7), "X")
+  y = piece.add(beat(9), "Y")
+  expect piece.move(y, beat(1)) and piece.move(id_of(piece, "N2"), beat(17, 2))
+  expect piece.remove(id_of(piece, "N9")) == "N9"
+  expect step_by(edit piece, head, fraction(1)) == "Y+7/2 N8 N2"
+  expect piece.move(id_of(piece, "N8"), beat(11))
+  expect step_by(edit piece, head, fraction(1)) == "N10 B N11"
+  expect step_by(edit piece, head, fraction(99)) == "N12 N13 N14 N15"
+}
+
+test "a new opening tempo doesn't repeat a click in the count-in" {
+  var piece = scene()
+  click = piece.add(beat(-2), "click")
+  head = piece.start_playhead(seconds(-2))
+  expect step_to(edit piece, head, seconds(-1, 2)) == "click"
+  _ = piece.set_tempo(beat(0), bpm(480))
+  expect piece.event(click)?.seconds == fraction(-1, 4)
+  expect step_to(edit piece, head, seconds(0)) == ""
+}
+
+test "an event that's ahead only between two edits is owed" {
+  var piece = scene()
+  head = piece.start_playhead(seconds(2))
+  _ = piece.set_tempo(beat(0), bpm(60))
+  _ = piece.set_tempo(beat(0), bpm(120))
+  first = id_of(piece, "N0")
+  expect piece.move(first, seconds(2)) and piece.move(first, beat(0))
+  expect step_by(edit piece, head, fraction(0)) == "N0+2 N2+1 N3+1/2"
+}
+
+test "an event that's carried behind and ahead again comes on time" {
+  var piece = scene()
+  head = piece.start_playhead(seconds(2))
+  _ = piece.set_tempo(beat(1), bpm(480))
+  _ = piece.remove_tempo_change(beat(1))
+  expect step_by(edit piece, head, fraction(0)) == ""
+  expect step_by(edit piece, head, fraction(1)) == "N4 N5"
+}
+
+test "a late event is forgotten if it's removed, or if the playhead jumps" {
+  var piece = scene()
+  head = piece.start_playhead(beat(8))
+  late = id_of(piece, "N9")
+  expect piece.move(late, beat(1))
+  expect if each(true, false) { piece.remove(late) == "N9" } else { piece.jump(head, beat(8)) }
+  expect step_by(edit piece, head, fraction(0)) == ""
 }
