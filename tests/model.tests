@@ -2,9 +2,9 @@
 // numbers, walks from the start for every answer, and compares each pair of events.
 
 import random
-import timeline { EventId, Position, Refusal, Reordered, Timeline }
+import timeline { Delivery, EventId, PlayheadId, Position, Refusal, Reordered, Timeline }
 import timeline { bar, bars_of, beat, bpm, seconds }
-import timeline/fractions { fraction }
+import timeline/fractions { Fraction, fraction }
 
 // A tick is half a beat, and a frame is a sixth of a second. The ranges are small, so that events
 // often tie and edits often meet.
@@ -27,12 +27,37 @@ type Step =
   | remove_meter(Tick, Spelling)
   | insert_bars(Few, Few)
   | window(Spot, Spot)
+  | start_playhead(Spot)
+  | play(u8, Transport)
+
+// `step_by` goes that many frames on from the last whole frame, or with 0 stays where it is.
+type Transport = step_to(Spot) | step_by(Stride) | jump(Spot) | discard
+type Stride = Int where -1 <= it <= 9
 
 // `at` is a frame if the mark is timed, and otherwise a tick.
 data Mark { id: EventId, value: Int, is_timed: Bool, at: Int }
 
+// A playhead can stop between ticks, so it counts in this many parts of a tick or a frame. Each
+// Length divides it.
+const parts = 60
+
+// `at` is in parts of a frame if the playhead is timed, and otherwise in parts of a tick.
+data Head {
+  id: PlayheadId,
+  is_timed: Bool,
+  at: Int,
+  owed: Set<EventId> = Set(),
+  delivered: Set<EventId> = Set(),
+  is_discarded: Bool = false,
+}
+
 // Both maps are keyed by the tick of each change. Marks are in the order that they were added.
-data Model { frames_per_tick: Map<Int, Int>, ticks_per_bar: Map<Int, Int>, marks: List<Mark> = [] }
+data Model {
+  frames_per_tick: Map<Int, Int>,
+  ticks_per_bar: Map<Int, Int>,
+  marks: List<Mark> = [],
+  heads: List<Head> = [],
+}
 
 fn in_force(changes: Map<Int, Int>, tick: Int) -> Int {
   var at = max(tick, 0)
@@ -132,6 +157,108 @@ fn Model.insert_bars(edit self, before: Int, count: Int) {
   for edit mark in @marks {
     if not mark.is_timed and mark.at >= barline { mark.at += ticks }
   }
+
+  for edit head in @heads {
+    if not head.is_timed and head.at > barline * parts { head.at += ticks * parts }
+  }
+}
+
+fn Model.head_at(self, spot: Spot, id: PlayheadId) -> Head {
+  mark = @mark_at(spot)
+  Head { id, is_timed: mark.is_timed, at: mark.at * parts }
+}
+
+// In parts of a frame.
+fn Model.time_of(self, head: Head) -> Int {
+  if head.is_timed { return head.at }
+  tick = head.at.floor_div(parts)
+  @frame_at(tick) * parts + head.at.floor_mod(parts) * in_force(@frames_per_tick, tick)
+}
+
+// Takes parts of a frame, and returns parts of a tick.
+fn Model.tick_at(self, time: Int) -> Int {
+  var tick = min(time.floor_div(parts), 0)
+  while @frame_at(tick + 1) * parts <= time { tick += 1 }
+  tick * parts + (time - @frame_at(tick) * parts) / in_force(@frames_per_tick, tick)
+}
+
+// An event that a playhead hasn't delivered becomes owed at any moment when it's at or after it.
+fn Model.note_what_is_owed(edit self) {
+  times = @marks.map(mark => (mark.id, @frame_of(mark) * parts))
+  for index in 0..@heads.size {
+    now = @time_of(@heads[index])
+    edit head = @heads[index]
+    for (id, time) in times {
+      if time >= now and not head.delivered.has(id) { head.owed.add(id) }
+    }
+  }
+}
+
+// Returns each event that's delivered, with how late it is in parts of a frame.
+fn Model.step(edit self, index: Int, end: Int) -> List<(EventId, Int)> fails Refusal {
+  var head = @heads[index], due = List<(EventId, Int)>()
+  start = @time_of(head)
+  if end < start { fail :step_backward }
+  for mark in @listing() {
+    time = @frame_of(mark) * parts
+    if time < end and head.owed.swap_remove(mark.id) {
+      head.delivered.add(mark.id)
+      due.push((mark.id, max(start - time, 0)))
+    }
+  }
+
+  head.at = if head.is_timed { end } else { @tick_at(end) }
+  @heads[index] = head
+  due
+}
+
+fn expect_same_step(edit piece: Timeline<Int>, edit model: Model, index: Int, to: Spot?, end: Int) {
+  (head, before) = (copy model.heads[index], copy piece)
+  var heard = List<(EventId, Fraction)>()
+  is_there = {
+    if to is some(spot) {
+      piece.step_to(head.id, model.position(spot), due => heard.push(checked(due, before)))
+    } else {
+      duration = fraction(end - model.time_of(head), 6 * parts)
+      piece.step_by(head.id, duration, due => heard.push(checked(due, before)))
+    }
+  } catch refusal {
+    expect refusal == :step_backward and not head.is_discarded and piece == before
+    expect heard.is_empty() and end < model.time_of(head)
+    return
+  }
+
+  expect is_there != head.is_discarded
+  owed = if is_there { model.step(index, end) } else { [] }
+  expect heard == owed.map(((id, lateness)) => (id, fraction(lateness, 6 * parts)))
+}
+
+fn checked(due: Delivery<Int>, piece: Timeline<Int>) -> (EventId, Fraction) {
+  if piece.event(due.event.id) != some(due.event) { panic("it should come as in a window") }
+  (due.event.id, due.lateness)
+}
+
+fn play(edit piece: Timeline<Int>, edit model: Model, index: Int, transport: Transport) {
+  head = copy model.heads[index]
+  match transport {
+    :step_to(spot) => {
+      end = model.frame_of(model.mark_at(spot)) * parts
+      expect_same_step(edit piece, edit model, index, spot, end)
+    }
+    :step_by(frames) => {
+      now = model.time_of(head)
+      end = if frames == 0 { now } else { (now.floor_div(parts) + frames) * parts }
+      expect_same_step(edit piece, edit model, index, none, end)
+    }
+    :jump(spot) => {
+      expect piece.jump(head.id, model.position(spot)) != head.is_discarded
+      if not head.is_discarded { model.heads[index] = model.head_at(spot, head.id) }
+    }
+    :discard => {
+      expect piece.discard_playhead(head.id) != head.is_discarded
+      model.heads[index].is_discarded = true
+    }
+  }
 }
 
 fn take_step(edit piece: Timeline<Int>, edit model: Model, step: Step, value: Int) {
@@ -191,6 +318,25 @@ fn take_step(edit piece: Timeline<Int>, edit model: Model, step: Step, value: In
       delivered = piece.window(model.position(start), model.position(end))
       expect delivered.map(event => event.id) == inside.map(mark => mark.id)
     }
+    :start_playhead(spot) => {
+      id = piece.start_playhead(model.position(spot))
+      model.heads.push(model.head_at(spot, id))
+    }
+    :play(pick, transport) => if model.heads.size > 0 {
+      play(edit piece, edit model, Int(pick) % model.heads.size, transport)
+    }
+  }
+
+  model.note_what_is_owed()
+}
+
+fn expect_same_playheads(piece: Timeline<Int>, model: Model) {
+  for head in model.heads {
+    expect (piece.playhead(head.id) is none) == head.is_discarded
+    at = piece.playhead(head.id) else continue
+    time = model.time_of(head)
+    expect (at.pin == :time) == head.is_timed and at.seconds == fraction(time, 6 * parts)
+    expect at.beat == fraction(model.tick_at(time), 2 * parts)
   }
 }
 
@@ -238,12 +384,16 @@ fn compare_with_model(steps: [Step]) {
     take_step(edit piece, edit model, step, value: index)
     expect_same_events(piece, model)
     expect_same_changes(piece, model)
+    expect_same_playheads(piece, model)
   }
 
   expect_same_readings(piece, model)
 }
 
-test "a timeline agrees with the model" (steps: List<Step>) { compare_with_model(steps) }
+test "a timeline agrees with the model" (steps: List<Step>) {
+  set_time_limit(120s)
+  compare_with_model(steps)
+}
 
 fn random_spelling(edit rng: random.Rng) -> Spelling { Spelling.all[rng.below(3)] }
 
@@ -270,4 +420,31 @@ fn random_step(edit rng: random.Rng) -> Step {
 test "a timeline agrees with the model through a long session" {
   var rng = random.new(each(0..30))
   compare_with_model(List.filled_by(80, _ => random_step(edit rng)))
+}
+
+fn random_transport(edit rng: random.Rng) -> Transport {
+  match rng.below(60) {
+    0 => :discard
+    1..=6 => :jump(random_spot(edit rng))
+    7..=14 => :step_to(random_spot(edit rng))
+    else => :step_by(rng.below(6) - 1)
+  }
+}
+
+test "several playheads agree with the model while the piece is edited" {
+  var rng = random.new(each(0..30))
+  var steps = List.filled_by(12, _ => Step.add(random_spot(edit rng)))
+  for round in 0..120 {
+    steps.push(
+      if round < 3 {
+        :start_playhead(random_spot(edit rng))
+      } else if rng.below(2) == 0 {
+        :play(u8(rng.below(256)), random_transport(edit rng))
+      } else {
+        random_step(edit rng)
+      }
+    )
+  }
+
+  compare_with_model(steps)
 }

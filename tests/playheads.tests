@@ -221,3 +221,25 @@ test "a late event is forgotten if it's removed, or if the playhead jumps" {
   expect if each(true, false) { piece.remove(late) == "N9" } else { piece.jump(head, beat(8)) }
   expect step_by(edit piece, head, fraction(0)) == ""
 }
+
+test "with no edits, steps deliver what consecutive windows would, and nothing is late" {
+  var piece = scene()
+  _ = piece.set_tempo(beat(5), bpm(77))
+  _ = piece.add(beat(-1), "click")
+  var edge = each(beat(-1), seconds(-1, 2), bar(1), seconds(1, 3))
+  head = piece.start_playhead(edge)
+  for next in [beat(1), seconds(1, 2), bar(2), seconds(3), beat(22, 3), seconds(5), bar(9)] {
+    window = piece.window(edge, next).map(event => "{event.value}").join(" ")
+    expect step_to(edit piece, head, next) == window
+    edge = next
+  }
+}
+
+unique type Sample { name: Text }
+
+test "a step delivers values that can't be copied" {
+  var piece = Timeline<Sample>.new(bpm(120), bars_of(4)), heard = ""
+  _ = piece.add(beat(0), Sample { name: "gong" })
+  head = piece.start_playhead(beat(0))
+  expect piece.step_to(head, beat(1), due => heard.add(due.event.value.name)) and heard == "gong"
+}
