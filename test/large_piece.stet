@@ -1,7 +1,8 @@
 // Times a piece that's larger than a symphony, and checks that playing it delivers each event once.
 
 import random
-import timeline { Timeline, bar, bars_of, beat, bpm, seconds }
+import timeline { Position, Timeline, bar, bars_of, beat, bpm, seconds }
+import timeline/fractions { fraction }
 
 const beats = 10_000
 const notes = 100_000
@@ -24,6 +25,40 @@ fn play(piece: Timeline<Int>) {
   if delivered.any(count => count != 1) { panic("an event wasn't delivered exactly once") }
 }
 
+// Plays as `play` does, and returns the time that the steps took. With `is_edited`, an event is
+// moved before every tenth step, and the tempo is changed twice.
+fn play_by_steps(edit piece: Timeline<Int>, start: Position, is_edited: Bool) -> Duration {
+  ids = piece.events().map(event => event.id)
+  head = piece.start_playhead(start)
+  var delivered = List.filled(piece.size(), 0), rng = random.new(2), spent = 0s
+  for frame in 0..3 * 60 * 60 * 10 {
+    if is_edited and frame % 10 == 0 {
+      _ = piece.move(ids[rng.below(ids.size)], beat(rng.below(beats * 12), 12))
+      if frame == 10_000 { _ = piece.set_tempo(beat(0), bpm(1)) }
+      if frame == 20_000 { _ = piece.set_tempo(beat(0), bpm(40)) }
+    }
+
+    began = Clock.monotonic()
+    _ = piece.step_by(head, fraction(1, 10), due => delivered[due.event.value] += 1)
+    spent += Clock.monotonic() - began
+  }
+
+  if delivered.any(count => count != 1) { panic("a playhead didn't deliver an event exactly once") }
+  _ = piece.discard_playhead(head)
+  spent
+}
+
+// Inserted bars carry a playhead past all the cues, which then come late in one step.
+fn catch_up(edit piece: Timeline<Int>) {
+  head = piece.start_playhead(beat(1, 1000))
+  owed = piece.window(beat(1, 1000), beat(beats * 2)).count(event => event.pin == :time)
+  _ = piece.insert_bars(1, count: 10_000)
+
+  var late = 0
+  _ = piece.step_by(head, fraction(0), due => late += due.lateness.sign())
+  if late != owed { panic("a cue that was passed didn't come late") }
+}
+
 // Tempos are multiples of 1/`precision` bpm. Finer ones make the exact times much longer.
 fn run(precision: Int) {
   Console.print("With tempos in steps of 1/{precision} bpm")
@@ -43,6 +78,19 @@ fn run(precision: Int) {
   timed("change the first tempo", () => { _ = piece.set_tempo(beat(0), bpm(40)) })
   timed("insert a bar at the start", () => { _ = piece.insert_bars(1) })
   timed("play three hours in 108,000 windows", () => play(piece))
+
+  for (start, is_edited) in [
+    (seconds(0), false),
+    (beat(0), false),
+    (seconds(0), true),
+    (beat(0), true),
+  ] {
+    spent = play_by_steps(edit piece, start, is_edited)
+    edits = if is_edited { "with" } else { "without" }
+    Console.print("  the same in steps from {start}, {edits} edits: {spent.ms()} ms")
+  }
+
+  timed("insert bars that make every cue late, and step", () => catch_up(edit piece))
 }
 
 fn main() {
