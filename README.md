@@ -52,6 +52,9 @@ same point. If you have a `Fraction`, write `:beat(f)`, `:seconds(f)`, `Tempo.fr
 | `insert_bars(before, count)` | Moves the music from that bar on later, and returns a report. |
 | `set_meter(p, meter)`, `remove_meter_change(p)` | Edit the meter map, unless that would put any change in the middle of a bar. |
 | `tempo_at(p)`, `meter_at(p)`, `tempo_changes()`, `meter_changes()` | Read the maps. |
+| `start_playhead(p)` | Returns a new playhead's id. It's pinned as an event would be. |
+| `step_by(id, duration, deliver)`, `step_to(id, p, deliver)` | Step a playhead forward, and call `deliver` with each event that it's owed before there. |
+| `playhead(id)`, `jump(id, p)`, `discard_playhead(id)` | Read a playhead's pin, beat and time, start it afresh, or discard it. |
 
 Events are listed by time, and simultaneous ones in the order that they were added. A report has
 each event that changed order with another, with its old and new index in `events()`. A call that's
@@ -66,9 +69,63 @@ piece in order: 100,000 events in reverse took a second, and 400,000 took 16.
 
 ## Editing during playback
 
-Start each window at the position where the last one ended, which is their *edge*. The edits in
-this table are safe between the two. Any other can carry events across the edge, so that the next
-window repeats or skips them.
+A playhead remembers what it has delivered, so every edit is safe while it plays. Start it at a beat
+or a bar to follow the music, or at a time to follow a film.
+
+```stet
+import music/timeline { Delivery, Timeline, bars_of, beat, bpm, seconds }
+import music/timeline/fractions { fraction }
+
+fn play(due: Delivery<Text>) { Console.print("  {due.event.value}, {due.lateness} s late") }
+
+fn main() {
+  var scene = Timeline<Text>.new(bpm(120), bars_of(4))
+  for number in [0, 4, 7, 8] { _ = scene.add(beat(number), "note {number}") }
+  _ = scene.add(seconds(5), "lights out")
+
+  head = scene.start_playhead(beat(0))
+  Console.print("Four seconds at 120 bpm")
+  _ = scene.step_by(head, fraction(4), play)
+
+  // The playhead stays on beat 8, which is now at 8 seconds, and so past the cue.
+  _ = scene.set_tempo(beat(0), bpm(60))
+  Console.print("One more at 60 bpm")
+  _ = scene.step_by(head, fraction(1), play)
+}
+```
+```text
+Four seconds at 120 bpm
+  note 0, 0 s late
+  note 4, 0 s late
+  note 7, 0 s late
+One more at 60 bpm
+  lights out, 3 s late
+  note 8, 0 s late
+```
+
+- **What it's owed.** An event that it hasn't delivered becomes owed at any moment when it's at or
+  after the playhead, and stays owed until it's delivered or removed. So one that an edit carries
+  behind the playhead comes late in the next step, and one that's added behind it isn't owed.
+- **A step** delivers the owed events that are strictly before its end, in the order of a window.
+  `lateness` is the playhead's time when the step began less the event's time, or zero if that's
+  negative. A step of zero delivers just the late events, and a step backward is refused.
+- **`deliver`** can't fail or use the timeline, since a step edits it. To react to an event, save
+  its id and act after the step.
+- **Edits.** Tempo and meter edits leave a playhead fixed on its own scale. Inserted bars carry a
+  beat-pinned one along if it's past their barline. To change speed from here on, so that neither
+  its beat nor its time changes, set the tempo at the playhead's own beat.
+- **A jump** delivers nothing and forgets everything, so events can then come again.
+- **A discarded playhead** does nothing, and each call on it returns false or none.
+
+In the piece with 110,000 events, a short step took 5 to 17 microseconds on average, with or without
+edits between the steps. A playhead keeps the id of each event that it has delivered until it jumps
+or the event is removed.
+
+### With plain windows
+
+Windows remember nothing. Start each at the position where the last one ended, which is their
+*edge*. The edits in this table are safe between the two. Any other can carry events across the
+edge, so that the next window repeats or skips them.
 
 | Edit | Is safe |
 |-|-|

@@ -33,6 +33,12 @@ fn main() {
   Console.print("{piece.tempo_changes().size} tempos, {piece.meter_changes().size} meter")
   Console.print("{piece.size()} {piece.events().size} {piece.window(bar(1), at).size}")
   Console.print("{piece.event(id)?.value.name else "none"}")
+
+  head = piece.start_playhead(beat(-1))
+  _ = piece.step_by(head, third, due => Console.print("{due.event.value.name} {due.lateness}"))
+  _ = piece.step_to(head, at, due => Console.print("{due.event.value.name} {due.lateness}"))
+  Console.print("{piece.jump(head, bar(2))} {piece.playhead(head)?.seconds else third}")
+  Console.print("{piece.discard_playhead(head)}")
   Console.print("{piece.remove(id)?.gain else 0.0}")
 }
 END
