@@ -4,7 +4,7 @@
 
 part of timeline
 
-pub type PlayheadId = distinct Int
+pub type PlayheadId = all_playheads.PlayheadId
 
 // Where a playhead is under the present tempo map.
 pub data PlayheadPosition { pin: Pin, beat: Fraction, seconds: Fraction }
@@ -76,4 +76,10 @@ pub fn Timeline.discard_playhead(edit self, id: PlayheadId) -> Bool {
 
 fn Timeline.new_playhead(self, at: Position) -> Playhead fails Refusal {
   Playhead.new(if at is :seconds(_) { :time } else { :beat }, @point_at(at))
+}
+
+// Whether each playhead remembers what it had delivered in `earlier`, and is still owed what it
+// was.
+spec fn Timeline.keeps_playheads(self, earlier: Timeline<T>) -> Bool {
+  carry_on(@playheads, @schedule, earlier.playheads, earlier.schedule)
 }

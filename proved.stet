@@ -267,12 +267,16 @@ fn apply(edit piece: Timeline<Text>, edge: Position, change: Edit) -> Bool {
     :add(at) => {
       is_safe = is_ahead(piece.beat_at(at), beat)
       _ = piece.add(at, "")
+      proof piece.keeps_edge(earlier, edge, beat, time, beat)
+      prove if is_safe { piece.keeps_sides(earlier, edge, beat, time) }
       is_safe
     }
     :move(id, to) => {
       event = piece.event(id) else return true
       is_safe = is_ahead(event.beat, beat) == is_ahead(piece.beat_at(to), beat)
       _ = piece.move(id, to)
+      proof piece.keeps_edge(earlier, edge, beat, time, beat)
+      prove if is_safe { piece.keeps_sides(earlier, edge, beat, time) }
       is_safe
     }
     :remove(id) => {
@@ -282,30 +286,48 @@ fn apply(edit piece: Timeline<Text>, edge: Position, change: Edit) -> Bool {
       true
     }
     :set_tempo(at, tempo) => {
-      is_safe = can_set(piece.beat_at(at), beat, is_counting_in)
+      start = piece.beat_at(at)
+      is_safe = can_set(start, beat, is_counting_in)
       _ = piece.set_tempo(at, tempo)
-      proof piece.keeps_edge(earlier, edge, beat, time, beat)
+
+      // So the edge is in the part of the tempo map that hasn't changed.
+      prove if is_safe {
+        order(beat, start) <= 0 and (start.top() > 0 or beat.top() >= 0)
+      }
+
+      proof piece.keeps_edge(earlier, edge, beat, time, start)
       prove if is_safe { piece.keeps_sides(earlier, edge, beat, time) }
       is_safe
     }
     :remove_tempo_change(at) => {
       is_safe = is_ahead(piece.beat_at(at), beat)
       _ = piece.remove_tempo_change(at)
+      proof piece.keeps_edge(earlier, edge, beat, time, beat)
+      prove if is_safe { piece.keeps_sides(earlier, edge, beat, time) }
       is_safe
     }
     :set_meter(at, meter) => {
-      is_safe = can_set(piece.beat_at(at), beat, is_counting_in) or edge is not :bar(_)
+      start = piece.beat_at(at)
+      is_safe = can_set(start, beat, is_counting_in) or edge is not :bar(_)
       piece.set_meter(at, meter)
+      proof piece.keeps_edge(earlier, edge, beat, time, start)
+      prove if is_safe { piece.keeps_sides(earlier, edge, beat, time) }
       is_safe
     }
     :remove_meter_change(at) => {
-      is_safe = is_ahead(piece.beat_at(at), beat) or edge is not :bar(_)
+      start = piece.beat_at(at)
+      is_safe = is_ahead(start, beat) or edge is not :bar(_)
       _ = piece.remove_meter_change(at)
+      proof piece.keeps_edge(earlier, edge, beat, time, start)
+      prove if is_safe { piece.keeps_sides(earlier, edge, beat, time) }
       is_safe
     }
     :insert_bars(before, count) => {
       start = piece.beat_at(bar(before))
       is_safe = is_ahead(start, beat)
+
+      // The claims of `insert_bars` name this length, and a proof can only use calls that returned.
+      _ = fraction(count).mul(piece.meter_at(bar(before)).beats_per_bar)
       _ = piece.insert_bars(before, count)
       proof piece.keeps_edge(earlier, edge, beat, time, start)
       prove if is_safe { piece.keeps_sides(earlier, edge, beat, time) }

@@ -6,6 +6,7 @@ pub module
 part units, playheads, lemmas/playback
 
 import ./fractions { fraction, is_integer, order }
+import ./src/all_playheads { Playheads, are_on, are_with, carry_on, fit, have_made_room, stay }
 import ./src/meter_map { MeterMap }
 import ./src/playhead { Playhead }
 import ./src/refusal
@@ -34,11 +35,13 @@ pub type Timeline<T: Owned> {
   schedule: Schedule,
   values: Map<EventId, T>,
   next_id: Int,
-  playheads: Map<PlayheadId, Playhead>,
+  playheads: Playheads,
   next_playhead: Int,
 }
   claim every id: EventId { @values.has(id) == @schedule.has(id) }
   claim every id, _ in @values { Int(id) < @next_id }
+  claim fit(@playheads, @schedule) and are_on(@playheads, @clock)
+  claim every id, _ in @playheads { Int(id) < @next_playhead }
 
   // An edit that's refused changes nothing.
   claim every pub method except [value, remove] {
@@ -122,6 +125,8 @@ pub fn Timeline.add(edit self, at: Position, take value: T) -> EventId fails Ref
     @schedule.has_put(old @schedule, result, (old self).pin_for(at))
   }
 
+  claim if succeeds { @keeps_playheads(old self) }
+
   id = EventId(@next_id)
   (pin, position) = @pin_for(at)
   @schedule.put(id, pin, position)
@@ -141,9 +146,13 @@ pub fn Timeline.move(edit self, id: EventId, to: Position) -> Bool fails Refusal
       }
   }
 
+  claim if succeeds {
+    @keeps_playheads(old self) and stay(@playheads, old @playheads)
+  }
+
   (pin, position) = @pin_for(to)
   if not @values.has(id) { return false }
-  for _, edit playhead in @playheads { playhead.before_move(@schedule, id, pin, position) }
+  all_playheads.before_move(edit @playheads, @schedule, id, pin, position)
   @schedule.put(id, pin, position)
   true
 }
@@ -154,7 +163,9 @@ fn Timeline.pin_for(self, position: Position) -> (Pin, Fraction) fails Refusal {
 
 // Takes an event out and returns its value, or none if there's no such event.
 pub fn Timeline.remove(edit self, id: EventId) -> T? {
-  for _, edit playhead in @playheads { playhead.forget(id) }
+  claim @keeps_playheads(old self) and stay(@playheads, old @playheads)
+
+  all_playheads.forget(edit @playheads, id)
   @schedule.remove(id)
   @values.swap_remove(id)
 }
@@ -244,11 +255,15 @@ pub fn Timeline.set_tempo(edit self, at: Position, tempo: Tempo) -> List<Reorder
     is_report(result, (old @schedule).sequence(old @clock), @schedule.sequence(@clock))
   }
 
+  claim if succeeds {
+    @keeps_playheads(old self) and are_with(@playheads, old @playheads)
+  }
+
   start = @beat_at(at)
   if start.sign() < 0 { fail :before_start }
   old_order = @schedule.sequence(@clock)
   @clock.set_rate(start, tempo.seconds_per_beat)
-  for _, edit playhead in @playheads { playhead.follow(@schedule, @clock) }
+  all_playheads.follow(edit @playheads, @schedule, @clock)
   reordered(old_order, @schedule.sequence(@clock))
 }
 
@@ -268,10 +283,14 @@ pub fn Timeline.remove_tempo_change(edit self, at: Position) -> List<Reordered>?
     }
   }
 
+  claim if succeeds {
+    @keeps_playheads(old self) and are_with(@playheads, old @playheads)
+  }
+
   start = @beat_at(at)
   old_order = @schedule.sequence(@clock)
   if not @clock.remove_change(start) { return none }
-  for _, edit playhead in @playheads { playhead.follow(@schedule, @clock) }
+  all_playheads.follow(edit @playheads, @schedule, @clock)
   reordered(old_order, @schedule.sequence(@clock))
 }
 
@@ -343,11 +362,14 @@ pub fn Timeline.insert_bars(edit self, before: Int, count: Size = 1) -> List<Reo
     @schedule.has_made_room(old @schedule, start, added)
       and @clock.reads_as(old @clock, until: start, has_count_in: true)
       and @meters.bars.reads_as(old @meters.bars, until: start, has_count_in: true)
+      and have_made_room(@playheads, old @playheads, start, added)
   }
 
   claim if succeeds {
     is_report(result, (old @schedule).sequence(old @clock), @schedule.sequence(@clock))
   }
+
+  claim if succeeds { @keeps_playheads(old self) }
 
   if before < 1 { fail :before_start }
   barline = @beat_at(bar(before))
@@ -357,10 +379,6 @@ pub fn Timeline.insert_bars(edit self, before: Int, count: Size = 1) -> List<Reo
   @meters.insert_beats(barline, length)
   @clock.insert_beats(barline, length)
   @schedule.insert_beats(barline, length)
-  for _, edit playhead in @playheads {
-    playhead.insert_beats(barline, length)
-    playhead.follow(@schedule, @clock)
-  }
-
+  all_playheads.insert_beats(edit @playheads, @schedule, @clock, barline, length)
   reordered(old_order, @schedule.sequence(@clock))
 }

@@ -3,7 +3,7 @@
 // It's owed each event that's at or after it and that it hasn't delivered, so those aren't stored.
 // An edit only has to record the ones that it carries behind the playhead.
 
-import ../fractions { Fraction }
+import ../fractions { Fraction, is_sum, order }
 import ./scale { Scale }
 import ./schedule { Pin, Point, Schedule }
 import ./track { EventId }
@@ -14,8 +14,8 @@ pub type Playhead {
   // This is fixed on the scale of `pin`. After an edit to the tempo map, it's out of date on the
   // other scale until `follow` is called.
   pub readonly point: Point,
-  overdue: Set<EventId>,  // The events that it's owed and that are behind it.
-  delivered: Set<EventId>,
+  pub readonly overdue: Set<EventId>,  // The events that it's owed and that are behind it.
+  pub readonly delivered: Set<EventId>,
 }
 
 pub fn Playhead.new(pin: Pin, take point: Point) -> Playhead {
@@ -29,6 +29,12 @@ pub fn Playhead.step(
   clock: Scale,
   take end: Point,
 ) -> List<EventId> {
+  claim identical(@point, old end)
+  claim schedule.is_sorted(clock, result)
+  claim if (old self).fits(schedule) and (old @point).is_at_or_before(@point) {
+    @has_stepped(old self, schedule, result) and @fits(schedule)
+  }
+
   @go_to(schedule, end)
 
   // `clear` would keep the set's capacity, and one long step would then slow every later one.
@@ -40,33 +46,64 @@ pub fn Playhead.step(
 // Catches up with an edit to the tempo map, which can carry it either way past the events that are
 // pinned to the other scale.
 pub fn Playhead.follow(edit self, schedule: Schedule, clock: Scale) {
+  claim @is_on(clock) and @is_with(old self)
+  claim if (old self).fits(schedule) { @carries_on(schedule, old self, schedule) }
+
   now = match @pin {
     :beat => Point { beat: @point.beat, seconds: clock.value_at(@point.beat) }
     :time => Point { beat: clock.beat_at(@point.seconds), seconds: @point.seconds }
   }
 
-  for id in schedule.between(now, @point) { @overdue.swap_remove(id) }
+  @overdue.remove_all(schedule.between(now, @point))
   @go_to(schedule, now)
 }
 
 // The events that it passes on the way become overdue, unless it has delivered them.
 fn Playhead.go_to(edit self, schedule: Schedule, take end: Point) {
-  for id in schedule.between(@point, end) {
-    if not @delivered.has(id) { @overdue.add(id) }
+  claim identical(self, Playhead { ..old self, point: old end, overdue: @overdue })
+  claim every id: EventId {
+    @overdue.has(id)
+      == ((old @overdue).has(id)
+        or (@is_past(schedule, id)
+          and not (old self).is_past(schedule, id)
+          and not @delivered.has(id)))
   }
 
+  @overdue.add_all(schedule.between(@point, end).difference(@delivered))
   @point = end
 }
 
-// Goes along with the music that's delayed by `length` new beats at `barline`. On the barline
-// itself it stays, to play the new bars. Either pin does this, so that no event changes sides, and
-// `follow` then takes a time-pinned playhead back to its time.
-pub fn Playhead.insert_beats(edit self, barline: Fraction, length: Fraction) {
+// Catches up with `length` new beats at `barline`, which `schedule` and `clock` already have. On
+// the barline itself it stays, to play the new bars.
+pub fn Playhead.insert_beats(
+  edit self,
+  schedule: Schedule,
+  clock: Scale,
+  barline: Fraction,
+  length: Fraction,
+) {
+  claim @is_on(clock) and @has_made_room(old self, barline, length)
+  claim every earlier: Schedule {
+    if (old self).fits(earlier) and schedule.has_made_room(earlier, barline, length) {
+      @carries_on(schedule, old self, earlier)
+    }
+  }
+
+  // With either pin, it first goes along with the music, so that no event changes sides. `follow`
+  // then takes a time-pinned playhead back to its time.
   if barline.is_less_than(@point.beat) { @point.beat = @point.beat.add(length) }
+  @follow(schedule, clock)
 }
 
 // Prepares for an event to be pinned afresh. `schedule` still has it in its old place.
 pub fn Playhead.before_move(edit self, schedule: Schedule, id: EventId, pin: Pin, to: Fraction) {
+  claim @pin == old @pin and identical(@point, old @point)
+  claim every later: Schedule {
+    if (old self).fits(schedule) and schedule.has(id) and later.has_put(schedule, id, (pin, to)) {
+      @carries_on(later, old self, schedule)
+    }
+  }
+
   if not @point.is_past(pin, to) {
     @overdue.swap_remove(id)
   } else if not @delivered.has(id) and not schedule.is_behind(id, @point) {
@@ -76,6 +113,96 @@ pub fn Playhead.before_move(edit self, schedule: Schedule, id: EventId, pin: Pin
 
 // Forgets an event that's being removed.
 pub fn Playhead.forget(edit self, id: EventId) {
+  claim @pin == old @pin and identical(@point, old @point)
+  claim every earlier: Schedule {
+    every later: Schedule {
+      if (old self).fits(earlier) and later.has_removed(earlier, id) {
+        @carries_on(later, old self, earlier)
+      }
+    }
+  }
+
   @overdue.swap_remove(id)
   @delivered.swap_remove(id)
+}
+
+pub spec fn Playhead.is_on(self, clock: Scale) -> Bool { clock.reads(@point.beat, @point.seconds) }
+
+// Whether the two have the same pin, and the same position on its scale.
+pub spec fn Playhead.is_with(self, other: Playhead) -> Bool {
+  @pin == other.pin and identical(@position(), other.position())
+}
+
+// Whether this is where `earlier` belongs, once `length` beats have been inserted at `barline`.
+pub spec fn Playhead.has_made_room(
+  self,
+  earlier: Playhead,
+  barline: Fraction,
+  length: Fraction,
+) -> Bool {
+  if earlier.pin is :beat and order(barline, earlier.point.beat) < 0 {
+    @pin is :beat and is_sum(@point.beat, earlier.point.beat, length)
+  } else {
+    @is_with(earlier)
+  }
+}
+
+// Where it is on the scale that it's pinned to.
+pub spec fn Playhead.position(self) -> Fraction {
+  if @pin is :beat { @point.beat } else { @point.seconds }
+}
+
+pub spec fn Playhead.is_past(self, schedule: Schedule, id: EventId) -> Bool {
+  schedule.is_before(id, @point.beat, @point.seconds)
+}
+
+pub spec fn Playhead.owes(self, schedule: Schedule, id: EventId) -> Bool {
+  schedule.has(id) and not @delivered.has(id) and (@overdue.has(id) or not @is_past(schedule, id))
+}
+
+// Whether its two sets make sense with this schedule.
+pub spec fn Playhead.fits(self, schedule: Schedule) -> Bool {
+  opaque
+
+  every id: EventId {
+    if @delivered.has(id) {
+      schedule.has(id) and not @overdue.has(id)
+    } else {
+      not @overdue.has(id) or @is_past(schedule, id)
+    }
+  }
+}
+
+// Whether this is `earlier` after an edit to the timeline: it remembers what it had delivered, and
+// what it was owed is overdue just if that's now behind it.
+pub spec fn Playhead.carries_on(
+  self,
+  schedule: Schedule,
+  earlier: Playhead,
+  earlier_schedule: Schedule,
+) -> Bool {
+  opaque
+
+  @fits(schedule) and every id: EventId {
+    @delivered.has(id) == (earlier.delivered.has(id) and schedule.has(id))
+      and @overdue.has(id) == (earlier.owes(earlier_schedule, id) and @is_past(schedule, id))
+  }
+}
+
+// Whether this is `earlier` after a step that delivered `due`, which has each owed event that's now
+// behind it once, and no others.
+pub spec fn Playhead.has_stepped(
+  self,
+  earlier: Playhead,
+  schedule: Schedule,
+  due: [EventId],
+) -> Bool {
+  opaque
+
+  @pin == earlier.pin and every id: EventId {
+    is_due = earlier.owes(schedule, id) and @is_past(schedule, id)
+    due.count_of(id) == Int(is_due)
+      and @delivered.has(id) == (earlier.delivered.has(id) or is_due)
+      and not @overdue.has(id)
+  }
 }

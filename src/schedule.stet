@@ -19,6 +19,10 @@ pub fn Point.is_past(self, pin: Pin, position: Fraction) -> Bool {
   position.is_less_than(if pin is :beat { @beat } else { @seconds })
 }
 
+pub spec fn Point.is_at_or_before(self, other: Point) -> Bool {
+  order(@beat, other.beat) <= 0 and order(@seconds, other.seconds) <= 0
+}
+
 pub type Schedule { on_beats: Track, on_clock: Track }
   claim every id: EventId {
     not (@on_beats.positions.has(id) and @on_clock.positions.has(id))
@@ -90,21 +94,31 @@ pub fn Schedule.window(self, clock: Scale, start: Point, end: Point) -> List<Eve
   )
 }
 
-// Returns the events that are at or after `start` and before `end` on their own scales, unsorted.
+// Returns the events that are at or after `start` and before `end` on their own scales.
 // It needs no tempo map, so the two points can be from different ones.
-pub fn Schedule.between(self, start: Point, end: Point) -> List<EventId> {
-  var ids = copy @on_beats.between(start.beat, end.beat)
+pub fn Schedule.between(self, start: Point, end: Point) -> Set<EventId> {
+  claim every id: EventId {
+    result.has(id)
+      == (@is_before(id, end.beat, end.seconds) and not @is_before(id, start.beat, start.seconds))
+  }
+
+  var ids = Set.of(@on_beats.between(start.beat, end.beat))
   ids.extend(@on_clock.between(start.seconds, end.seconds))
   ids
 }
 
 pub fn Schedule.is_behind(self, id: EventId, point: Point) -> Bool {
+  claim result == @is_before(id, point.beat, point.seconds)
+
   (@on_beats.positions.get(id) is some(beat) and point.is_past(:beat, beat))
     or (@on_clock.positions.get(id) is some(time) and point.is_past(:time, time))
 }
 
 // Returns these events in order.
 pub fn Schedule.arrange(self, clock: Scale, ids: Set<EventId>) -> List<EventId> {
+  claim every id: EventId { result.count_of(id) == Int(ids.has(id) and @has(id)) }
+  claim @is_sorted(clock, result)
+
   @merge(clock, @on_beats.arrange(ids), @on_clock.arrange(ids))
 }
 
@@ -182,6 +196,15 @@ pub spec fn Schedule.has_put(self, earlier: Schedule, id: EventId, place: (Pin, 
   }
 }
 
+// Whether this is `earlier` without one event.
+pub spec fn Schedule.has_removed(self, earlier: Schedule, id: EventId) -> Bool {
+  not @has(id) and every other: EventId {
+    other == id
+      or (identical(@on_beats.positions.get(other), earlier.on_beats.positions.get(other))
+        and identical(@on_clock.positions.get(other), earlier.on_clock.positions.get(other)))
+  }
+}
+
 // Whether this is `earlier` with its beats from `start` on delayed by `length`, and nothing else.
 pub spec fn Schedule.has_made_room(
   self,
@@ -207,7 +230,7 @@ pub spec fn Schedule.keeps_sides(self, earlier: Schedule, beat: Fraction, time: 
   }
 }
 
-spec fn Schedule.is_before(self, id: EventId, beat: Fraction, time: Fraction) -> Bool {
+pub spec fn Schedule.is_before(self, id: EventId, beat: Fraction, time: Fraction) -> Bool {
   (@on_beats.positions.get(id) is some(its_beat) and order(its_beat, beat) < 0)
     or (@on_clock.positions.get(id) is some(its_time) and order(its_time, time) < 0)
 }

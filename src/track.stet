@@ -93,8 +93,20 @@ pub fn Track.between(self, start: Fraction, end: Fraction) -> [EventId] {
 // Returns those of `events` that are on this track, in order. They mostly come in order already, so
 // few have to be shifted.
 pub fn Track.arrange(self, events: Set<EventId>) -> List<EventId> {
+  claim every id: EventId {
+    result.count_of(id) == Int(events.has(id) and @positions.has(id))
+  }
+
+  claim is_in_order(@positions, result)
+
   var run = List<EventId>()
   for id in events {
+    invariant is_in_order(@positions, run)
+    invariant every other: EventId {
+      run.count_of(other)
+        == Int(events.has(other) and not _rest.has(other) and @positions.has(other))
+    }
+
     if @positions.get(id) is some(position) { run.insert(@count_before(run, position, id), id) }
   }
 
