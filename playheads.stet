@@ -36,15 +36,8 @@ pub fn Timeline.playhead(self, id: PlayheadId) -> PlayheadPosition? {
 pub fn Timeline.step_to(edit self, id: PlayheadId, end: Position, deliver: fn(Delivery<T>)) -> Bool
     fails Refusal {
   start = @playhead(id) else return false
-  point = @point_at(end)
-  if point.seconds.is_less_than(start.seconds) { fail :step_backward }
-
-  due = @playheads[id].step(@schedule, @clock, point)
-  for event in take @describe(due) {
-    lateness = lateness_of(event.seconds, start.seconds)
-    deliver(Delivery { event, lateness })
-  }
-
+  due = @advance(id, end)
+  for delivery in @deliveries(due, start.seconds) { deliver(delivery) }
   true
 }
 
@@ -59,8 +52,45 @@ pub fn Timeline.step_by(
   @step_to(id, :seconds(start.seconds.add(duration)), deliver)
 }
 
-fn lateness_of(time: Fraction, now: Fraction) -> Fraction {
-  if time.is_less_than(now) { now.sub(time) } else { fraction(0) }
+fn Timeline.advance(edit self, id: PlayheadId, end: Position) -> List<EventId> fails Refusal {
+  require @playheads.has(id)
+  claim if fails { identical(self, old self) }
+  claim if end is :seconds(time) {
+    fails == (order(time, (old @playheads)[id].point.seconds) < 0)
+  }
+
+  claim if succeeds {
+    @has_stepped(old self, id, result)
+      and identical(@playheads[id].point.seconds, (old self).seconds_at(end))
+      and @schedule.is_sorted(@clock, result)
+  }
+
+  point = @point_at(end)
+  prove @playheads[id].fits(@schedule) and @playheads[id].is_on(@clock)
+  if point.seconds.is_less_than(@playheads[id].point.seconds) { fail :step_backward }
+  prove @playheads[id].point.is_at_or_before(point)
+  @playheads[id].step(@schedule, @clock, point)
+}
+
+// Describes the events of a step that began at the time `start`.
+fn Timeline.deliveries(self, ids: [EventId], start: Fraction) -> List<Delivery<T>> {
+  from self
+  claim result.map(due => due.event.id) == ids
+  claim if @schedule.is_sorted(@clock, ids) { @is_in_order_of_time(result.map(due => due.event)) }
+  claim every due in result { is_lateness(due.lateness, due.event.seconds, start) }
+
+  var deliveries = List<Delivery<T>>()
+  events = @describe(ids)
+  for done, event in events {
+    invariant identical(deliveries.map(due => due.event), events[..done])
+    invariant every due in deliveries { is_lateness(due.lateness, due.event.seconds, start) }
+
+    is_late = event.seconds.is_less_than(start)
+    lateness = if is_late { start.sub(event.seconds) } else { fraction(0) }
+    deliveries.push(Delivery { event, lateness })
+  }
+
+  deliveries
 }
 
 // Pins a playhead afresh and makes it forget everything, as if it had just been started at `to`.
@@ -80,6 +110,30 @@ fn Timeline.new_playhead(self, at: Position) -> Playhead fails Refusal {
 
 // Whether each playhead remembers what it had delivered in `earlier`, and is still owed what it
 // was.
-spec fn Timeline.keeps_playheads(self, earlier: Timeline<T>) -> Bool {
+internal spec fn Timeline.keeps_playheads(self, earlier: Timeline<T>) -> Bool {
   carry_on(@playheads, @schedule, earlier.playheads, earlier.schedule)
+}
+
+// Whether this is `earlier` after one playhead has gone forward and delivered `due`.
+internal spec fn Timeline.has_stepped(
+  self,
+  earlier: Timeline<T>,
+  head: PlayheadId,
+  due: [EventId],
+) -> Bool {
+  opaque
+
+  identical(self, Timeline { ..earlier, playheads: @playheads })
+    and (every other: PlayheadId {
+      other == head or identical(@playheads.get(other), earlier.playheads.get(other))
+    })
+    and earlier.playheads.get(head) is some(was)
+    and @playheads.get(head) is some(now)
+    and was.point.is_at_or_before(now.point)
+    and now.has_stepped(was, @schedule, due)
+}
+
+// Whether `lateness` is `start` less `time`, or zero if that's negative.
+internal spec fn is_lateness(lateness: Fraction, time: Fraction, start: Fraction) -> Bool {
+  if order(time, start) < 0 { is_sum(start, lateness, time) } else { lateness.top() == 0 }
 }

@@ -8,7 +8,8 @@ must only panic explicitly
 
 import ./fractions { fraction, is_sum, order }
 import ./src/reordering { is_report }
-import ./timeline { EventId, Fraction, Meter, Pin, Position, Tempo, Timeline, bar }
+import ./timeline { EventId, Fraction, Meter, Pin, PlayheadId, Position, Tempo, Timeline, bar }
+import ./timeline { is_lateness }
 
 pub fn beat_survives_round_trip(piece: Timeline<Text>, beat: Fraction) -> Bool {
   claim succeeds and result
@@ -207,6 +208,34 @@ pub fn consecutive_windows_deliver_once(
   first + second == if not time.is_less_than(opens) and time.is_less_than(closes) { 1 } else { 0 }
 }
 
+// A playhead's position on the scale that it's pinned to, as a user reads it.
+fn playhead_position(piece: Timeline<Text>, head: PlayheadId) -> Position? {
+  at = try piece.playhead(head)
+  match at.pin {
+    :beat => :beat(at.beat)
+    :time => :seconds(at.seconds)
+  }
+}
+
+// With no tempo, this removes the change at `at`.
+pub fn tempo_edit_keeps_playhead(
+  edit piece: Timeline<Text>,
+  at: Position,
+  tempo: Tempo?,
+  head: PlayheadId,
+) -> ProofOnly<Bool> {
+  claim if succeeds { result }
+
+  before = playhead_position(piece, head)
+  match tempo {
+    some(new_tempo) => _ = piece.set_tempo(at, new_tempo)
+    none => _ = piece.remove_tempo_change(at)
+  }
+
+  after = playhead_position(piece, head)
+  proof_only(identical(before, after))
+}
+
 fn listing(piece: Timeline<Text>) -> List<EventId> { piece.events().map(event => event.id) }
 
 // With no tempo, this removes the change at `at`.
@@ -375,4 +404,274 @@ pub fn windows_deliver_once_across_safe_edit(
   prove was_behind == (order(now, turns) < 0)
   prove second == if order(now, reopens) >= 0 and order(now, closes) < 0 { 1 } else { 0 }
   first + second == 1 or (first + second == 0 and (was_early or is_late))
+}
+
+// A playhead that's pinned to a beat past the barline moves by the length of the new bars. Every
+// other playhead stays where it's pinned.
+pub fn inserted_bars_carry_only_later_playheads(
+  edit piece: Timeline<Text>,
+  number: Int,
+  count: Size,
+  head: PlayheadId,
+) -> ProofOnly<Bool> {
+  claim if succeeds { result }
+
+  barline = piece.beat_at(bar(number))
+  length = fraction(count).mul(piece.meter_at(bar(number)).beats_per_bar)
+  before = playhead_position(piece, head)
+  spec earlier = piece
+  _ = piece.insert_bars(number, count)
+  after = playhead_position(piece, head)
+
+  prove (before is none) == (after is none)
+  prove if before is some(:seconds(_)) { identical(before, after) }
+  prove if before is some(:beat(_)) { after is some(:beat(_)) }
+  prove piece.has_carried(earlier, head, barline, length)
+  prove if before is some(:beat(was)) and order(barline, was) >= 0 { identical(before, after) }
+  if before is some(:beat(was)) and barline.is_less_than(was) {
+    return proof_only(after is some(:beat(now)) and is_sum(now, was, length))
+  }
+
+  proof_only(identical(before, after))
+}
+
+// Whether an event exists and is at or after a playhead, as a user reads them.
+fn is_to_come(piece: Timeline<Text>, head: PlayheadId, id: EventId) -> Bool {
+  claim result
+    == (piece.has_playhead(head) and piece.has_event(id) and not piece.has_passed(head, id))
+
+  at = piece.playhead(head) else return false
+  piece.event(id) is some(event) and is_ahead(event.seconds, at.seconds)
+}
+
+pub type Stride = to(Position) | by(Fraction)
+
+// These three step a playhead, and return the events that it delivers.
+fn hear(edit piece: Timeline<Text>, head: PlayheadId, stride: Stride) -> List<EventId> {
+  claim if fails or not (old piece).has_playhead(head) { identical(piece, old piece) }
+  claim if succeeds and (old piece).has_playhead(head) {
+    piece.has_stepped(old piece, head, result)
+  }
+
+  match stride {
+    :to(end) => hear_to(edit piece, head, end)
+    :by(duration) => hear_by(edit piece, head, duration)
+  }
+}
+
+fn hear_to(edit piece: Timeline<Text>, head: PlayheadId, end: Position) -> List<EventId> {
+  claim if fails or not (old piece).has_playhead(head) { identical(piece, old piece) }
+  claim if succeeds and (old piece).has_playhead(head) {
+    piece.has_stepped(old piece, head, result)
+  }
+
+  claim if succeeds and (old piece).has_playhead(head) {
+    piece.has_playhead_at(head, (old piece).seconds_at(end))
+  }
+
+  var heard = List<EventId>()
+  _ = piece.step_to(head, end, due => heard.push(due.event.id))
+  heard
+}
+
+fn hear_by(edit piece: Timeline<Text>, head: PlayheadId, duration: Fraction) -> List<EventId> {
+  claim if fails or not (old piece).has_playhead(head) { identical(piece, old piece) }
+  claim if succeeds and (old piece).has_playhead(head) {
+    piece.has_stepped(old piece, head, result)
+  }
+
+  var heard = List<EventId>()
+  _ = piece.step_by(head, duration, due => heard.push(due.event.id))
+  heard
+}
+
+// Each call that can change a timeline.
+pub type Action =
+  | change(Edit)
+  | start(Position)
+  | step(PlayheadId, Stride)
+  | jump(PlayheadId, Position)
+  | discard(PlayheadId)
+
+fn playhead_of(action: Action) -> PlayheadId? {
+  match action {
+    :step(head, _) | :jump(head, _) | :discard(head) => head
+    :change(_) | :start(_) => none
+  }
+}
+
+fn make_edit(edit piece: Timeline<Text>, change: Edit) {
+  claim if succeeds { piece.keeps_playheads(old piece) } else { identical(piece, old piece) }
+  claim piece.reuses_no_id(old piece)
+
+  match change {
+    :add(at) => _ = piece.add(at, "")
+    :move(id, to) => _ = piece.move(id, to)
+    :remove(id) => _ = piece.remove(id)
+    :set_tempo(at, tempo) => _ = piece.set_tempo(at, tempo)
+    :remove_tempo_change(at) => _ = piece.remove_tempo_change(at)
+    :set_meter(at, meter) => piece.set_meter(at, meter)
+    :remove_meter_change(at) => _ = piece.remove_meter_change(at)
+    :insert_bars(before, count) => _ = piece.insert_bars(before, count)
+  }
+}
+
+// Makes a call, which may be refused. The claim is about a playhead that it doesn't name.
+fn act(
+  edit piece: Timeline<Text>,
+  action: Action,
+  head: PlayheadId,
+  id: EventId,
+  is_delivered: Bool,
+) {
+  claim if playhead_of(action) != head and (old piece).remembers(head, id, is_delivered) {
+    piece.remembers(head, id, is_delivered)
+      and piece.owes(head, id)
+        == (piece.has_event(id)
+          and not is_delivered
+          and ((old piece).owes(head, id) or not piece.has_passed(head, id)))
+  }
+
+  match action {
+    :change(change) => make_edit(edit piece, change)
+    :start(at) => _ = piece.start_playhead(at)
+    :step(other, stride) => _ = hear(edit piece, other, stride)
+    :jump(other, to) => _ = piece.jump(other, to)
+    :discard(other) => _ = piece.discard_playhead(other)
+  }
+}
+
+// Starts a playhead at `at`, or jumps an old one there.
+fn begin(edit piece: Timeline<Text>, jumped: PlayheadId?, at: Position) -> PlayheadId {
+  claim if succeeds { piece.is_fresh(result) } else { at is :bar(_) }
+
+  if jumped is some(head) and piece.jump(head, at) { head } else { piece.start_playhead(at) }
+}
+
+// This follows one event and one playhead through any calls, until that playhead jumps or is
+// discarded. It keeps its own record of what's owed, from what a user can read. No step delivers
+// the event a second time, and each delivers it just if it's owed and is now behind the playhead.
+pub fn playhead_delivers_what_it_owes_once(
+  edit piece: Timeline<Text>,
+  jumped: PlayheadId?,
+  start: Position,
+  actions: [Action],
+  id: EventId,
+) -> Bool {
+  claim if succeeds { result }
+  claim succeeds or start is :bar(_)
+
+  head = begin(edit piece, jumped, start)
+  var is_owed = is_to_come(piece, head, id), is_delivered = false
+  for action in actions {
+    invariant piece.remembers(head, id, is_delivered) and is_owed == piece.owes(head, id)
+
+    if playhead_of(action) != head {
+      act(edit piece, action, head, id, is_delivered) catch _ {}
+      is_there = piece.event(id) is not none
+      is_ahead_now = is_to_come(piece, head, id)
+      is_owed = is_there and not is_delivered and (is_owed or is_ahead_now)
+      continue
+    }
+
+    :step(_, stride) = action else return true
+    heard = hear(edit piece, head, stride) catch _ { continue }
+    times = heard.count(found => found == id)
+    is_due = is_owed and not is_to_come(piece, head, id)
+    prove times == heard.count_of(id)
+    if times != Int(is_due) or (is_delivered and times > 0) { return false }
+    if is_due { (is_owed, is_delivered) = (false, true) }
+  }
+
+  true
+}
+
+// With no edits, each step delivers an event just as often as the window from the last one's end.
+pub fn unedited_steps_match_windows(
+  edit piece: Timeline<Text>,
+  jumped: PlayheadId?,
+  start: Position,
+  ends: [Position],
+  id: EventId,
+) -> Bool {
+  claim if succeeds { result }
+
+  head = begin(edit piece, jumped, start)
+  for end in ends {
+    invariant piece.has_playhead(head)
+      and piece.owes(head, id) == (piece.has_event(id) and not piece.has_passed(head, id))
+
+    if not step_matches_window(edit piece, head, end, id) { return false }
+  }
+
+  true
+}
+
+// It also has to be on time, so it mustn't be behind the playhead when the step begins.
+fn step_matches_window(
+  edit piece: Timeline<Text>,
+  head: PlayheadId,
+  end: Position,
+  id: EventId,
+) -> Bool {
+  spec was_in_step = (old piece).has_playhead(head)
+    and (old piece).owes(head, id)
+      == ((old piece).has_event(id) and not (old piece).has_passed(head, id))
+
+  claim if succeeds and was_in_step {
+    result
+      and piece.has_playhead(head)
+      and piece.owes(head, id) == (piece.has_event(id) and not piece.has_passed(head, id))
+  }
+
+  edge = piece.playhead(head) else return false
+  (time, closes) = (time_of(piece, id), piece.seconds_at(end))
+  in_window = times_delivered(piece, id, :seconds(copy edge.seconds), end)
+  is_on_time = is_to_come(piece, head, id)
+  prove is_on_time == (time is some(at) and order(at, edge.seconds) >= 0)
+  prove in_window == Int(is_on_time and time is some(at) and order(at, closes) < 0)
+  prove if time is some(at) { piece.falls_at(id, at) }
+  prove (time is not none) == piece.has_event(id)
+
+  spec earlier = piece
+  heard = hear_to(edit piece, head, end)
+  proof piece.step_pays(earlier, head, heard, id)
+  proof piece.passes_by_time(head, id, closes)
+  times = heard.count(found => found == id)
+  prove times == heard.count_of(id)
+  prove if time is some(at) { piece.falls_at(id, at) }
+  prove piece.has_passed(head, id) == (time is some(at) and order(at, closes) < 0)
+  prove if was_in_step { times == Int(is_on_time and piece.has_passed(head, id)) }
+  times == in_window and (times == 0 or is_on_time)
+}
+
+// A step delivers in the order of a window, and gives each event's true time and lateness.
+pub fn step_is_in_order_and_says_how_late(
+  edit piece: Timeline<Text>,
+  head: PlayheadId,
+  end: Position,
+) -> ProofOnly<Bool> {
+  claim if succeeds { result }
+
+  start = piece.playhead(head) else return proof_only(true)
+  var heard = List<(EventId, Fraction, Fraction)>()
+  _ = piece.step_to(head, end, due => heard.push((due.event.id, due.event.seconds, due.lateness)))
+  prove every due in heard { piece.falls_at(due.0, due.1) }
+  prove every due in heard { is_lateness(due.2, due.1, start.seconds) }
+  prove every j, later in heard {
+    every i in 0..j { is_listed_first(heard[i].0, heard[i].1, later.0, later.1) }
+  }
+
+  proof_only(
+    every j,
+    later in heard {
+      piece.falls_at(later.0, later.1)
+        and is_lateness(later.2, later.1, start.seconds)
+        and every i in 0..j { is_listed_first(heard[i].0, heard[i].1, later.0, later.1) }
+    },
+  )
+}
+
+spec fn is_listed_first(a: EventId, x: Fraction, b: EventId, y: Fraction) -> Bool {
+  order(x, y) < 0 or (order(x, y) == 0 and a < b)
 }

@@ -3,9 +3,9 @@
 
 pub module
 
-part units, playheads, lemmas/playback
+part units, playheads, lemmas/owing, lemmas/playback
 
-import ./fractions { fraction, is_integer, order }
+import ./fractions { fraction, is_integer, is_sum, order }
 import ./src/all_playheads { Playheads, are_on, are_with, carry_on, fit, have_made_room, stay }
 import ./src/meter_map { MeterMap }
 import ./src/playhead { Playhead }
