@@ -9,7 +9,6 @@ must only panic explicitly
 import ./fractions { fraction, is_sum, order }
 import ./src/reordering { is_report }
 import ./timeline { EventId, Fraction, Meter, Pin, PlayheadId, Position, Tempo, Timeline, bar }
-import ./timeline { is_lateness }
 
 pub fn beat_survives_round_trip(piece: Timeline<Text>, beat: Fraction) -> Bool {
   claim succeeds and result
@@ -657,7 +656,7 @@ pub fn step_is_in_order_and_says_how_late(
   var heard = List<(EventId, Fraction, Fraction)>()
   _ = piece.step_to(head, end, due => heard.push((due.event.id, due.event.seconds, due.lateness)))
   prove every due in heard { piece.falls_at(due.0, due.1) }
-  prove every due in heard { is_lateness(due.2, due.1, start.seconds) }
+  prove every due in heard { timeline.is_lateness(due.2, due.1, start.seconds) }
   prove every j, later in heard {
     every i in 0..j { is_listed_first(heard[i].0, heard[i].1, later.0, later.1) }
   }
@@ -666,7 +665,7 @@ pub fn step_is_in_order_and_says_how_late(
     every j,
     later in heard {
       piece.falls_at(later.0, later.1)
-        and is_lateness(later.2, later.1, start.seconds)
+        and timeline.is_lateness(later.2, later.1, start.seconds)
         and every i in 0..j { is_listed_first(heard[i].0, heard[i].1, later.0, later.1) }
     },
   )
