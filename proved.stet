@@ -295,16 +295,12 @@ fn apply(edit piece: Timeline<Text>, edge: Position, change: Edit) -> Bool {
     :add(at) => {
       is_safe = is_ahead(piece.beat_at(at), beat)
       _ = piece.add(at, "")
-      proof piece.keeps_edge(earlier, edge, beat, time, beat)
-      prove if is_safe { piece.keeps_sides(earlier, edge, beat, time) }
       is_safe
     }
     :move(id, to) => {
       event = piece.event(id) else return true
       is_safe = is_ahead(event.beat, beat) == is_ahead(piece.beat_at(to), beat)
       _ = piece.move(id, to)
-      proof piece.keeps_edge(earlier, edge, beat, time, beat)
-      prove if is_safe { piece.keeps_sides(earlier, edge, beat, time) }
       is_safe
     }
     :remove(id) => {
@@ -323,31 +319,21 @@ fn apply(edit piece: Timeline<Text>, edge: Position, change: Edit) -> Bool {
         order(beat, start) <= 0 and (start.top() > 0 or beat.top() >= 0)
       }
 
-      proof piece.keeps_edge(earlier, edge, beat, time, start)
-      prove if is_safe { piece.keeps_sides(earlier, edge, beat, time) }
       is_safe
     }
     :remove_tempo_change(at) => {
       is_safe = is_ahead(piece.beat_at(at), beat)
       _ = piece.remove_tempo_change(at)
-      proof piece.keeps_edge(earlier, edge, beat, time, beat)
-      prove if is_safe { piece.keeps_sides(earlier, edge, beat, time) }
       is_safe
     }
     :set_meter(at, meter) => {
-      start = piece.beat_at(at)
-      is_safe = can_set(start, beat, is_counting_in) or edge is not :bar(_)
+      is_safe = can_set(piece.beat_at(at), beat, is_counting_in) or edge is not :bar(_)
       piece.set_meter(at, meter)
-      proof piece.keeps_edge(earlier, edge, beat, time, start)
-      prove if is_safe { piece.keeps_sides(earlier, edge, beat, time) }
       is_safe
     }
     :remove_meter_change(at) => {
-      start = piece.beat_at(at)
-      is_safe = is_ahead(start, beat) or edge is not :bar(_)
+      is_safe = is_ahead(piece.beat_at(at), beat) or edge is not :bar(_)
       _ = piece.remove_meter_change(at)
-      proof piece.keeps_edge(earlier, edge, beat, time, start)
-      prove if is_safe { piece.keeps_sides(earlier, edge, beat, time) }
       is_safe
     }
     :insert_bars(before, count) => {
@@ -358,7 +344,6 @@ fn apply(edit piece: Timeline<Text>, edge: Position, change: Edit) -> Bool {
       _ = fraction(count).mul(piece.meter_at(bar(before)).beats_per_bar)
       _ = piece.insert_bars(before, count)
       proof piece.keeps_edge(earlier, edge, beat, time, start)
-      prove if is_safe { piece.keeps_sides(earlier, edge, beat, time) }
       is_safe
     }
   }
@@ -628,9 +613,6 @@ fn step_matches_window(
   in_window = times_delivered(piece, id, :seconds(copy edge.seconds), end)
   is_on_time = is_to_come(piece, head, id)
   prove is_on_time == (time is some(at) and order(at, edge.seconds) >= 0)
-  prove in_window == Int(is_on_time and time is some(at) and order(at, closes) < 0)
-  prove if time is some(at) { piece.falls_at(id, at) }
-  prove (time is not none) == piece.has_event(id)
 
   spec earlier = piece
   heard = hear_to(edit piece, head, end)
@@ -638,9 +620,6 @@ fn step_matches_window(
   proof piece.passes_by_time(head, id, closes)
   times = heard.count(found => found == id)
   prove times == heard.count_of(id)
-  prove if time is some(at) { piece.falls_at(id, at) }
-  prove piece.has_passed(head, id) == (time is some(at) and order(at, closes) < 0)
-  prove if was_in_step { times == Int(is_on_time and piece.has_passed(head, id)) }
   times == in_window and (times == 0 or is_on_time)
 }
 

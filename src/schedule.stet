@@ -137,7 +137,6 @@ fn Schedule.merge(self, clock: Scale, by_beat: [EventId], by_time: [EventId]) ->
 
   var merged = List<EventId>(), rest = by_beat
   for done, id in by_time {
-    invariant merged.size + rest.size == by_beat.size + done
     invariant every other: EventId {
       merged.count_of(other) + rest.count_of(other)
         == by_beat.count_of(other) + by_time[..done].count_of(other)

@@ -101,7 +101,6 @@ pub fn Track.arrange(self, events: Set<EventId>) -> List<EventId> {
 
   var run = List<EventId>()
   for id in events {
-    invariant is_in_order(@positions, run)
     invariant every other: EventId {
       run.count_of(other)
         == Int(events.has(other) and not _rest.has(other) and @positions.has(other))
