@@ -161,15 +161,27 @@ of them again, unless you write a claim that relies on one.
 - A report has each event that changed order with another, once, and no others. It's in the new
   order, and its indexes are right. If `remove_tempo_change` returns none, nothing has changed.
 - A meter change in the middle of a bar is refused, and every meter change is always on a barline.
-- A refused edit changes nothing.
-- No call trips the package's internal checks: its helpers are never handed a number with the wrong
-  sign, and an event is never put on a track that already has it. This is also about calls that
-  don't return.
+- From a playhead's start or jump until its next jump, whatever calls are made, it never delivers an
+  event twice. Each step delivers just the events that it's owed and that are before its new
+  position, so none that it's owed is left behind it.
+- With no edits, each `step_to` delivers just the events of the window from the playhead to the
+  step's end, and none of them was behind the playhead.
+- `step_to` delivers in the order of a window, with each event's true time and lateness.
+- A playhead starts or jumps where you asked, on the scale that you asked for. `step_by` goes as far
+  as you asked and keeps the pin, and is refused just if it's backward.
+- Setting or removing a tempo never alters a beat-pinned playhead's beat or a time-pinned playhead's
+  time. Inserted bars carry a beat-pinned playhead that's past their barline by their length, and
+  leave any other where it's pinned.
+- A refused call changes nothing, in the playheads or anywhere else.
+- No call trips the internal checks on signs and on repeated events: a helper is never handed a
+  number with the wrong sign, or an event that it already has. This one also covers a call that
+  doesn't return.
 
 **Where the proofs stop.** They take a bar's beat and length from `beat_at` and `meter_at`, and
 those answers are only tested. They hold for whatever tempos and meters the maps have, and don't say
-that an edit left the right ones there. The proof about playback is of one edit between two windows,
-and supposes that neither window is refused, which can only happen to a position given as a bar.
+that an edit left the right ones there. The proof about plain windows is of one edit between two of
+them, and supposes that neither is refused, which can only happen to a position given as a bar.
+The proofs about a step are for a `deliver` that just records what it's given.
 
 **Checked on every call:** that reducing a fraction leaves no remainder, that inserting bars leaves
 later meter changes on their barlines, and that an event which is looked up in the middle of a
@@ -179,7 +191,12 @@ listing or a report is there. The proofs rely on these checks, which would panic
 (tests/model.tests):
 
 - Converting to and from bar numbers, bpm and floats, and reading the maps and `size()`.
-- That an event in a listing has the right beat, pin and value. The proofs cover its id and time.
+- That an event in a listing or a step has the right beat, pin and value. The proofs cover its id
+  and time.
+- That `step_by` has the order and lateness of `step_to`, which it calls, and that a forward step to
+  a beat or a bar is accepted.
+- That a call on a discarded playhead says so, that playheads alter no listing, count or report, and
+  that the calls not named above leave a playhead where it is.
 - That each edit puts tempo and meter changes where you asked, and that events keep their values.
 - That valid tempo and meter edits are accepted, and which refusal an invalid one gets.
 - That fractions are in lowest terms.

@@ -390,6 +390,43 @@ pub fn windows_deliver_once_across_safe_edit(
   first + second == 1 or (first + second == 0 and (was_early or is_late))
 }
 
+// With a playhead that exists, this jumps it, and otherwise it starts one.
+pub fn playhead_begins_where_asked(
+  edit piece: Timeline<Text>,
+  jumped: PlayheadId?,
+  at: Position,
+) -> ProofOnly<Bool> {
+  claim succeeds or at is :bar(_)
+  claim if succeeds { result }
+
+  asked = asked_pin(piece, at)
+  head = if jumped is some(id) and piece.jump(id, at) { id } else { piece.start_playhead(at) }
+  position = playhead_position(piece, head)
+  proof_only(identical(position, some(asked)))
+}
+
+// A step is refused just if it's backward. Otherwise it goes as far as asked, and keeps its pin.
+pub fn step_goes_as_far_as_asked(
+  edit piece: Timeline<Text>,
+  head: PlayheadId,
+  duration: Fraction,
+) -> ProofOnly<Bool> {
+  claim result
+
+  before = piece.playhead(head) else return proof_only(true)
+  is_there = piece.step_by(head, duration, _ => {}) catch _ {
+    return proof_only(duration.top() < 0)
+  }
+
+  after = piece.playhead(head) else return proof_only(false)
+  proof_only(
+    is_there
+      and duration.top() >= 0
+      and after.pin == before.pin
+      and is_sum(after.seconds, before.seconds, duration)
+  )
+}
+
 // A playhead that's pinned to a beat past the barline moves by the length of the new bars. Every
 // other playhead stays where it's pinned.
 pub fn inserted_bars_carry_only_later_playheads(
