@@ -117,7 +117,7 @@ One more at 60 bpm
 - **A jump** delivers nothing and forgets everything, so events can then come again.
 - **A discarded playhead** does nothing, and each call on it returns false or none.
 
-In the piece with 110,000 events, a short step took 5 to 17 microseconds on average, with or without
+In the piece with 110,000 events, a short step took 6 to 18 microseconds on average, with or without
 edits between the steps. A playhead keeps the id of each event that it has delivered until it jumps
 or the event is removed, and the rare step that has to grow that set took under a millisecond. A
 step that delivered 100,000 late events took 0.2 seconds.
