@@ -1,7 +1,10 @@
 # Notes
 
 ## Open questions
-None.
+- **Should a late event still come if it's removed and put back behind the playhead?** Today it
+  doesn't. An event is owed only until it's delivered or removed, so one that's put back behind a
+  playhead is like one that's added there. The alternative is to deliver it late, which could sound
+  a note long after it was deleted.
 
 ## Rules that always hold
 1. A beat that I convert to a time and back is exactly the beat that I started with.
@@ -13,11 +16,15 @@ None.
    and of no others.
 6. A call that's refused changes nothing, and no edit is refused because of a playhead.
 7. I can release a program that imports the package, whichever of its calls I make.
-8. Between jumps, whatever I edit, a playhead never delivers an event twice, and after each step no
-   event that it's owed is left behind it.
+8. Between jumps, whatever I edit, a playhead never delivers an event twice, even one that I remove
+   and put back. After each step, no event that it's owed is left behind it.
 9. With no edits, a playhead's steps deliver just what consecutive windows would, and nothing is
    late.
 10. Changing a tempo never alters a beat-pinned playhead's beat or a time-pinned playhead's time.
+11. If I remove an event and put it straight back where it was pinned, with its value, the listing
+    is exactly as it was, ties included.
+12. Putting an event back leaves every other event where it was, and adding never gives an id that
+    was given before.
 
 ## Other rules
 - A bar is only an address, and not a third scale to pin to. An event or a playhead that's placed at
@@ -40,7 +47,13 @@ None.
   that very barline stays there.
 - A bar's offset has to be inside that bar, and a bar's number has to fit in 64 bits.
 - A window that ends at or before its start is empty.
-- A moved event keeps its id, and so its turn among simultaneous events.
+- An event that's moved or put back keeps its id, and so its turn among simultaneous events.
+- Any id that this timeline has given out can be put back once its event is removed, at any position
+  and with any value. An equal id from another timeline is taken as this one's.
+- Putting back is refused if the event is on the timeline or its id was never given out. If the
+  position is bad too, the refusal is about the id.
+- Between plain windows, it's safe to put an event back behind their edge if they've delivered it,
+  and at or after the edge if they haven't.
 - Events that become simultaneous, or stop being so, are reported only if their listing changes.
 - A playhead is owed each event that it hasn't delivered, from any moment when that event is at or
   after it. Each edit is one moment, so an event that's moved ahead and back again is owed.
