@@ -523,7 +523,6 @@ fn playhead_of(action: Action) -> PlayheadId? {
 
 fn make_edit(edit piece: Timeline<Text>, change: Edit) {
   claim if succeeds { piece.keeps_playheads(old piece) } else { identical(piece, old piece) }
-  claim piece.reuses_no_id(old piece)
 
   match change {
     :add(at) => _ = piece.add(at, "")

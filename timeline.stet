@@ -28,6 +28,8 @@ pub data MeterChange { beat: Fraction, meter: Meter }
 // An event, and where it falls under the present tempo map. It borrows its value from the timeline.
 pub data Event<T: Owned> { id: EventId, pin: Pin, beat: Fraction, seconds: Fraction, value: read T }
 
+const first_id = 1
+
 // T is whatever the caller keeps for each event, such as a note or a lighting cue.
 pub type Timeline<T: Owned> {
   clock: Scale,
@@ -55,7 +57,7 @@ pub fn Timeline.new(tempo: Tempo, meter: Meter) -> Timeline<T> {
     meters: MeterMap.new(meter.beats_per_bar),
     schedule: Schedule.new(),
     values: Map(),
-    next_id: 1,
+    next_id: first_id,
     playheads: Map(),
     next_playhead: 1,
   }
@@ -165,9 +167,23 @@ fn Timeline.pin_for(self, position: Position) -> (Pin, Fraction) fails Refusal {
 pub fn Timeline.remove(edit self, id: EventId) -> T? {
   claim @keeps_playheads(old self) and stay(@playheads, old @playheads)
 
-  all_playheads.forget(edit @playheads, id)
+  all_playheads.before_remove(edit @playheads, id)
   @schedule.remove(id)
   @values.swap_remove(id)
+}
+
+// Puts a removed event back under its old id, and so with its old turn among simultaneous events.
+// It's pinned as `add` would pin it, and neither `at` nor `value` has to be what it was. A playhead
+// that has delivered it doesn't deliver it again.
+//
+// It's refused if the event is on the timeline, or if this timeline never gave out `id`. An id from
+// another timeline that happens to equal one of this timeline's is taken as this timeline's.
+pub fn Timeline.put_back(edit self, id: EventId, at: Position, take value: T) fails Refusal {
+  if @values.has(id) { fail :still_on_timeline }
+  if not (first_id <= Int(id) < @next_id) { fail :id_never_given }
+  (pin, position) = @pin_for(at)
+  @schedule.put(id, pin, position)
+  @values[id] = value
 }
 
 pub fn Timeline.event(self, id: EventId) -> Event<T>? {

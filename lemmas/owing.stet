@@ -14,23 +14,14 @@ internal spec fn Timeline.owes(self, head: PlayheadId, id: EventId) -> Bool {
   @playheads.get(head) is some(playhead) and playhead.owes(@schedule, id)
 }
 
-// Whether a playhead's memory agrees with a record of whether it has delivered an event. It forgets
-// one that's removed, whose id is never used again.
+// Whether a playhead's memory agrees with a record of whether it has delivered an event.
 internal spec fn Timeline.remembers(
   self,
   head: PlayheadId,
   id: EventId,
   is_delivered: Bool,
 ) -> Bool {
-  @playheads.get(head) is some(playhead)
-    and playhead.delivered.has(id) == (is_delivered and @schedule.has(id))
-    and (not is_delivered or Int(id) < @next_id)
-}
-
-internal spec fn Timeline.reuses_no_id(self, earlier: Timeline<T>) -> Bool {
-  @next_id >= earlier.next_id and every id: EventId {
-    if @schedule.has(id) { earlier.schedule.has(id) or Int(id) >= earlier.next_id }
-  }
+  @playheads.get(head) is some(playhead) and playhead.delivered.has(id) == is_delivered
 }
 
 // Whether a playhead has delivered nothing, and is owed nothing that's behind it.

@@ -54,7 +54,7 @@ pub fn before_move(
   for _, edit playhead in playheads { playhead.before_move(schedule, id, pin, to) }
 }
 
-pub fn forget(edit playheads: Playheads, id: EventId) {
+pub fn before_remove(edit playheads: Playheads, id: EventId) {
   claim stay(playheads, old playheads)
   claim every earlier: Schedule {
     every later: Schedule {
@@ -64,7 +64,7 @@ pub fn forget(edit playheads: Playheads, id: EventId) {
     }
   }
 
-  for _, edit playhead in playheads { playhead.forget(id) }
+  for _, edit playhead in playheads { playhead.before_remove(id) }
 }
 
 pub spec fn fit(playheads: Playheads, schedule: Schedule) -> Bool {

@@ -14,8 +14,8 @@ pub type Playhead {
   // This is fixed on the scale of `pin`. After an edit to the tempo map, it's out of date on the
   // other scale until `follow` is called.
   pub readonly point: Point,
-  pub readonly overdue: Set<EventId>,  // The events that it's owed and that are behind it.
-  pub readonly delivered: Set<EventId>,
+  pub readonly overdue: Set<EventId>,    // The events that it's owed and that are behind it.
+  pub readonly delivered: Set<EventId>,  // This has removed events too, which may be put back.
 }
 
 pub fn Playhead.new(pin: Pin, take point: Point) -> Playhead {
@@ -111,8 +111,8 @@ pub fn Playhead.before_move(edit self, schedule: Schedule, id: EventId, pin: Pin
   }
 }
 
-// Forgets an event that's being removed.
-pub fn Playhead.forget(edit self, id: EventId) {
+// Prepares for an event to be removed. It's no longer owed, but stays delivered if it has been.
+pub fn Playhead.before_remove(edit self, id: EventId) {
   claim @pin == old @pin and identical(@point, old @point)
   claim every earlier: Schedule {
     every later: Schedule {
@@ -123,7 +123,6 @@ pub fn Playhead.forget(edit self, id: EventId) {
   }
 
   @overdue.swap_remove(id)
-  @delivered.swap_remove(id)
 }
 
 pub spec fn Playhead.is_on(self, clock: Scale) -> Bool { clock.reads(@point.beat, @point.seconds) }
@@ -165,11 +164,7 @@ pub spec fn Playhead.fits(self, schedule: Schedule) -> Bool {
   opaque
 
   every id: EventId {
-    if @delivered.has(id) {
-      schedule.has(id) and not @overdue.has(id)
-    } else {
-      not @overdue.has(id) or @is_past(schedule, id)
-    }
+    if @overdue.has(id) { @is_past(schedule, id) and not @delivered.has(id) }
   }
 }
 
@@ -184,7 +179,7 @@ pub spec fn Playhead.carries_on(
   opaque
 
   @fits(schedule) and every id: EventId {
-    @delivered.has(id) == (earlier.delivered.has(id) and schedule.has(id))
+    @delivered.has(id) == earlier.delivered.has(id)
       and @overdue.has(id) == (earlier.owes(earlier_schedule, id) and @is_past(schedule, id))
   }
 }

@@ -11,6 +11,8 @@ pub type Refusal =
   | outside_bar
   | bar_number_too_large
   | step_backward
+  | still_on_timeline  // Only an event that has been removed can be put back.
+  | id_never_given
 
 Refusal is Shown {
   fn text(self) -> Text {
@@ -23,6 +25,8 @@ Refusal is Shown {
       :outside_bar => "an offset has to be at least 0 and less than the length of its bar"
       :bar_number_too_large => "the bar's number doesn't fit in 64 bits"
       :step_backward => "a playhead can jump backward, but can't step backward"
+      :still_on_timeline => "the event can't be put back, since it's on the timeline now"
+      :id_never_given => "the event can't be put back, since this timeline never gave out its id"
     }
   }
 }

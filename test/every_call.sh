@@ -40,6 +40,7 @@ fn main() {
   Console.print("{piece.jump(head, bar(2))} {piece.playhead(head)?.seconds else third}")
   Console.print("{piece.discard_playhead(head)}")
   Console.print("{piece.remove(id)?.gain else 0.0}")
+  piece.put_back(id, at, Note { name: "horns", gain: 1.0 })
 }
 END
 )

@@ -222,6 +222,36 @@ test "a late event is forgotten if it's removed, or if the playhead jumps" {
   expect step_by(edit piece, head, fraction(0)) == ""
 }
 
+test "a delivered event that's put back comes again only after a jump" {
+  var piece = scene()
+  (head, note) = (piece.start_playhead(each(beat(0), seconds(0))), id_of(piece, "N1"))
+  expect step_to(edit piece, head, beat(2)) == "N0 N1" and piece.remove(note) == "N1"
+  piece.put_back(note, each(beat(1), beat(2), seconds(3, 2)), "N1")
+  expect piece.move(note, beat(3)) and step_to(edit piece, head, beat(4)) == "N2 N3"
+  expect piece.jump(head, beat(3)) and step_to(edit piece, head, beat(4)) == "N1 N3"
+}
+
+test "an event that's put back ahead comes in its old turn, to each playhead that hasn't had it" {
+  var piece = scene()
+  (first, second) = (piece.start_playhead(beat(0)), piece.start_playhead(beat(0)))
+  note = id_of(piece, "N1")
+  expect step_to(edit piece, first, beat(2)) == "N0 N1" and piece.remove(note) == "N1"
+  expect step_to(edit piece, second, beat(2)) == "N0"
+  piece.put_back(note, beat(2), "N1")
+  expect step_to(edit piece, first, beat(3)) == "N2"
+  expect step_to(edit piece, second, beat(3)) == "N1 N2"
+}
+
+test "an event that's put back behind a playhead isn't owed until it's ahead" {
+  var piece = scene()
+  (head, note) = (piece.start_playhead(beat(8)), id_of(piece, "N9"))
+  if each(true, false) { _ = piece.move(note, beat(1)) }  // This would have made it come late.
+  _ = piece.remove(note)
+  piece.put_back(note, beat(1), "N9")
+  expect step_by(edit piece, head, fraction(0)) == ""
+  expect piece.move(note, beat(8)) and step_to(edit piece, head, beat(9)) == "N8 N9"
+}
+
 test "with no edits, steps deliver what consecutive windows would, and nothing is late" {
   var piece = scene()
   _ = piece.set_tempo(beat(5), bpm(77))
