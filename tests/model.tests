@@ -21,6 +21,7 @@ type Step =
   | add(Spot)
   | move(u8, Spot)
   | remove(u8)
+  | put_back(u8, Spot)
   | set_tempo(Tick, Spelling, Length)
   | remove_tempo(Tick, Spelling)
   | set_meter(Tick, Spelling, Length)
@@ -56,6 +57,7 @@ data Model {
   frames_per_tick: Map<Int, Int>,
   ticks_per_bar: Map<Int, Int>,
   marks: List<Mark> = [],
+  given: List<EventId> = [],  // Every id that adding has given, in order.
   heads: List<Head> = [],
 }
 
@@ -113,6 +115,24 @@ fn Model.mark_at(self, spot: Spot, id: EventId = 0, value: Int = 0) -> Mark {
 fn Model.listing(self) -> List<Mark> { @marks.sorted_by(mark => @frame_of(mark)) }
 
 fn Model.order(self) -> List<EventId> { @listing().map(mark => mark.id) }
+
+fn Model.has(self, id: EventId) -> Bool { @marks.any(mark => mark.id == id) }
+
+// Mostly picks a removed event, and otherwise any id from just below those given to just above.
+fn Model.id_to_put_back(self, pick: u8) -> EventId {
+  removed = @given.filter(id => not @has(id))
+  (kind, number) = (Int(pick) % 4, Int(pick) / 4)
+  if kind < 3 and removed.size > 0 { return removed[number % removed.size] }
+  EventId(number % (@given.size + 2))
+}
+
+// Gives a mark the turn that it had when it was added, or else returns why that's refused.
+fn Model.put_back(edit self, mark: Mark) -> Refusal? {
+  if @has(mark.id) { return some(:still_on_timeline) }
+  turn = @given.find(mark.id) else return some(:id_never_given)
+  @marks.insert(@given[..turn].count(id => @has(id)), mark)
+  none
+}
 
 fn Model.report_since(self, before: [EventId]) -> List<Reordered> {
   after = @order()
@@ -183,11 +203,13 @@ fn Model.tick_at(self, time: Int) -> Int {
 }
 
 // An event that a playhead hasn't delivered becomes owed at any moment when it's at or after it.
+// It stays owed until it's delivered or removed.
 fn Model.note_what_is_owed(edit self) {
   times = @marks.map(mark => (mark.id, @frame_of(mark) * parts))
   for index in 0..@heads.size {
     now = @time_of(@heads[index])
     edit head = @heads[index]
+    head.owed.retain(id => times.any(entry => entry.0 == id))
     for (id, time) in times {
       if time >= now and not head.delivered.has(id) { head.owed.add(id) }
     }
@@ -266,6 +288,8 @@ fn take_step(edit piece: Timeline<Int>, edit model: Model, step: Step, value: In
   match step {
     :add(spot) => {
       id = piece.add(model.position(spot), value)
+      expect not model.given.has(id)
+      model.given.push(id)
       model.marks.push(model.mark_at(spot, id, value))
     }
     :move(pick, spot) => if model.marks.size > 0 {
@@ -277,6 +301,11 @@ fn take_step(edit piece: Timeline<Int>, edit model: Model, step: Step, value: In
     :remove(pick) => if model.marks.size > 0 {
       mark = model.marks.remove(Int(pick) % model.marks.size)
       expect piece.remove(mark.id) == mark.value
+    }
+    :put_back(pick, spot) => {
+      id = model.id_to_put_back(pick)
+      refusal = refusal_of(() => piece.put_back(id, model.position(spot), value))
+      expect refusal == model.put_back(model.mark_at(spot, id, value))
     }
     :set_tempo(tick, spelling, frames) if tick < 0 => {
       expect piece.set_tempo(model.spell(tick, spelling), bpm(180, frames)) fails :before_start
@@ -403,15 +432,16 @@ fn random_spot(edit rng: random.Rng) -> Spot {
 }
 
 fn random_step(edit rng: random.Rng) -> Step {
-  match rng.below(14) {
+  match rng.below(17) {
     0 => :move(u8(rng.below(256)), random_spot(edit rng))
-    1 => :remove(u8(rng.below(256)))
+    1 | 11 => :remove(u8(rng.below(256)))
     2 | 3 => :set_tempo(rng.below(12), random_spelling(edit rng), rng.below(6) + 1)
     4 => :remove_tempo(rng.below(12), random_spelling(edit rng))
     5 | 6 => :set_meter(2 * rng.below(9), random_spelling(edit rng), rng.below(6) + 1)
     7 => :remove_meter(2 * rng.below(9), random_spelling(edit rng))
     8 => :insert_bars(rng.below(5), rng.below(3))
     9 | 10 => :window(random_spot(edit rng), random_spot(edit rng))
+    12 | 13 => :put_back(u8(rng.below(256)), random_spot(edit rng))
     else => :add(random_spot(edit rng))
   }
 }
@@ -419,7 +449,7 @@ fn random_step(edit rng: random.Rng) -> Step {
 // Generated lists are mostly too short to build up many events and changes.
 test "a timeline agrees with the model through a long session" {
   var rng = random.new(each(0..30))
-  compare_with_model(List.filled_by(80, _ => random_step(edit rng)))
+  compare_with_model(List.filled_by(100, _ => random_step(edit rng)))
 }
 
 fn random_transport(edit rng: random.Rng) -> Transport {
@@ -434,7 +464,7 @@ fn random_transport(edit rng: random.Rng) -> Transport {
 test "several playheads agree with the model while the piece is edited" {
   var rng = random.new(each(0..30))
   var steps = List.filled_by(12, _ => Step.add(random_spot(edit rng)))
-  for round in 0..120 {
+  for round in 0..140 {
     steps.push(
       if round < 3 {
         :start_playhead(random_spot(edit rng))
