@@ -46,6 +46,7 @@ same point. If you have a `Fraction`, write `:beat(f)`, `:seconds(f)`, `Tempo.fr
 | `beat_at(p)`, `bar_at(p)`, `seconds_at(p)` | Convert a position from any scale. |
 | `add(p, value)` | Returns the new event's id. Seconds pin it to its time, and a beat or a bar to its beat. |
 | `event(id)`, `value(id)`, `move(id, p)`, `remove(id)` | Read, change, pin afresh or remove an event. |
+| `put_back(id, p, value)` | Put a removed event back under its old id, pinned as `add` would pin it. |
 | `window(start, end)` | Lists the events from `start` up to, but not including, `end`. |
 | `events()`, `size()` | List or count them all. |
 | `set_tempo(p, tempo)`, `remove_tempo_change(p)` | Edit the tempo map, and return a report. |
@@ -65,7 +66,39 @@ Conversions and windows use binary searches. A report compares the order of all 
 a tempo map before its events. With 110,000 events and 1,000 tempos, a short window took 6 to 20
 microseconds, and a tempo change 0.1 to 0.3 seconds (test/large_piece.stet). Each step of a ramp
 costs that much. Adding or removing an event shifts the later ones in a list, so add a very large
-piece in order: 100,000 events in reverse took a second, and 400,000 took 16.
+piece in order: 100,000 events in reverse took a second, and 400,000 took 16. Putting an event back
+costs what adding it does.
+
+## Undoing a delete
+
+`put_back` brings back the same event, with its old id and its old turn among simultaneous events.
+You can call it at any time after the removal, and with any position and value. The timeline keeps
+neither for you, so save them when you remove the event.
+
+```stet
+import music/timeline { Position, Timeline, bars_of, beat, bpm }
+
+fn main() {
+  var scene = Timeline<Text>.new(bpm(120), bars_of(4))
+  patch = scene.add(beat(4), "patch change")
+  _ = scene.add(beat(4), "chord")
+
+  was = scene.event(patch) else return
+  at: Position = if was.pin is :time { :seconds(was.seconds) } else { :beat(was.beat) }
+  value = scene.remove(patch) else return
+
+  scene.put_back(patch, at, value)
+  for event in scene.events() { Console.print(event.value) }
+}
+```
+```text
+patch change
+chord
+```
+
+It's refused with `still_on_timeline` if the event is there now, and with `id_never_given` if this
+timeline never gave out that id. **An id doesn't say which timeline it came from.** One from another
+timeline may happen to equal one of this timeline's, and is then taken as this timeline's.
 
 ## Editing during playback
 
@@ -106,6 +139,8 @@ One more at 60 bpm
 - **What it's owed.** An event that it hasn't delivered becomes owed at any moment when it's at or
   after the playhead, and stays owed until it's delivered or removed. So one that an edit carries
   behind the playhead comes late in the next step, and one that's added behind it isn't owed.
+- **An event that's put back** is the same event, so a playhead that has delivered it doesn't deliver
+  it again. For any other playhead it's like a new one, even if it was owed when it was removed.
 - **A step** delivers the owed events that are strictly before its end, in the order of a window.
   `lateness` is the playhead's time when the step began less the event's time, or zero if that's
   negative. A step of zero delivers just the late events, and a step backward is refused.
@@ -118,9 +153,9 @@ One more at 60 bpm
 - **A discarded playhead** does nothing, and each call on it returns false or none.
 
 In the piece with 110,000 events, a short step took 6 to 18 microseconds on average, with or without
-edits between the steps. A playhead keeps the id of each event that it has delivered until it jumps
-or the event is removed, and the rare step that has to grow that set took under a millisecond. A
-step that delivered 100,000 late events took 0.2 seconds.
+edits between the steps. A playhead keeps the id of each event that it has delivered until it jumps,
+even if the event is removed, and the rare step that has to grow that set took under a millisecond.
+A step that delivered 100,000 late events took 0.2 seconds.
 
 ### With plain windows
 
@@ -135,6 +170,7 @@ edge, so that the next window repeats or skips them.
 | `remove_meter_change` | At or after the edge. If the edge isn't given as a bar, anywhere. |
 | `set_meter` | Where `set_tempo` is. If the edge isn't given as a bar, anywhere. |
 | `move` | If the event stays on its side of the edge. The edge itself is on the later side. |
+| `put_back` | Behind the edge if a window has delivered the event, and otherwise at or after the edge. |
 | `remove`, or changing a `value` | Always. |
 
 Beat 0 is the exception because the opening tempo and meter also reach back through the count-in.

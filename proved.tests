@@ -74,9 +74,29 @@ test "windows deliver each event once across an edit exactly when it's safe" {
   }
 }
 
+// The table's row for `put_back`, which depends on what the windows have delivered.
+fn can_put_back(piece: Timeline<Text>, edge: Position, at: Position, is_delivered: Bool) -> Bool {
+  piece.seconds_at(at).is_less_than(piece.seconds_at(edge)) == is_delivered
+}
+
+test "windows deliver an event once across putting it back exactly when that's safe" {
+  var piece = crowded_piece()
+  id = piece.add(each(beat(-1), beat(2), seconds(9)), "undone")
+  (edge, at) = (each(spellings(piece, 2)), each(spellings(piece, each(1..=3))))
+  if each(true, false) { _ = piece.remove(id) }  // It may be gone before the first window.
+
+  first = piece.window(seconds(-99), edge).map(event => event.id)
+  _ = piece.remove(id)
+  piece.put_back(id, at, "undone")
+  heard = first + piece.window(edge, seconds(99)).map(event => event.id)
+  is_once = piece.events().all(event => heard.count(found => found == event.id) == 1)
+  expect is_once == can_put_back(piece, edge, at, is_delivered: first.has(id))
+}
+
 // The proof is of one edit. Here several fall between each two windows.
 test "playback delivers each event once through many safe edits" {
   var rng = random.new(each(0..12)), piece = crowded_piece()
+  ids = piece.events().map(event => event.id)
   var edge = seconds(-99), heard = List<EventId>()
   for number in -3..=8 {
     next = spellings(piece, number)[rng.below(3)]
@@ -88,6 +108,15 @@ test "playback delivers each event once through many safe edits" {
       var edited = piece
       is_safe = apply(edit edited, edge, edits[rng.below(edits.size)]) catch _ { false }
       if is_safe { piece = edited }
+    }
+
+    // Each event that's gone, whether it was removed now or some windows ago, may be put back.
+    _ = piece.remove(ids[rng.below(ids.size)])
+    for id in ids {
+      if piece.event(id) is not none { continue }
+      at = spellings(piece, number + rng.below(5) - 2)[rng.below(3)]
+      is_safe = can_put_back(piece, edge, at, is_delivered: heard.has(id))
+      if is_safe { piece.put_back(id, at, "undone") }
     }
   }
 

@@ -1,7 +1,7 @@
 // Times a piece that's larger than a symphony, and checks that playing it delivers each event once.
 
 import random
-import timeline { Position, Timeline, bar, bars_of, beat, bpm, seconds }
+import timeline { EventId, Position, Timeline, bar, bars_of, beat, bpm, seconds }
 import timeline/fractions { fraction }
 
 const beats = 10_000
@@ -48,6 +48,28 @@ fn play_by_steps(edit piece: Timeline<Int>, start: Position, is_edited: Bool) ->
   spent
 }
 
+// Removes every event and puts each back, in no order.
+fn undo_every_delete(edit piece: Timeline<Int>) {
+  before = copy piece
+  var saved = List<(EventId, Position, Int)>(), rng = random.new(3)
+  for event in before.events() {
+    at: Position = if event.pin is :time { :seconds(event.seconds) } else { :beat(event.beat) }
+    saved.push((event.id, at, event.value))
+  }
+
+  rng.shuffle(edit saved)
+  timed("remove every event", () => {
+    for (id, _, _) in saved { _ = piece.remove(id) }
+  })
+
+  rng.shuffle(edit saved)
+  timed("put them back in no order", () => {
+    for (id, at, value) in saved { piece.put_back(id, at, value) }
+  })
+
+  if piece.events() != before.events() { panic("the listing isn't as it was") }
+}
+
 // Inserted bars carry a playhead past all the cues, which then come late in one step.
 fn catch_up(edit piece: Timeline<Int>) {
   head = piece.start_playhead(beat(1, 1000))
@@ -90,6 +112,7 @@ fn run(precision: Int) {
     Console.print("  the same in steps from {start}, {edits} edits: {spent.ms()} ms")
   }
 
+  undo_every_delete(edit piece)
   timed("insert bars that make every cue late, and step", () => catch_up(edit piece))
 }
 
