@@ -63,6 +63,8 @@ fn place_of(piece: Timeline<Text>, id: EventId) -> (Pin, Fraction, Fraction)? {
   (event.pin, event.beat, event.seconds)
 }
 
+fn value_of(piece: Timeline<Text>, id: EventId) -> Text? { piece.event(id)?.value }
+
 // With no meter, this removes the change at `at`.
 pub fn meter_edit_moves_no_event(
   edit piece: Timeline<Text>,
@@ -159,6 +161,28 @@ pub fn remove_takes_only_its_event(
   _ = piece.remove(removed)
   after = pinned_position(piece, id)
   proof_only(if id == removed { after is none } else { identical(after, before) })
+}
+
+// The event gets the pin and the value that were given, and every other event keeps its own.
+pub fn put_back_changes_only_its_event(
+  edit piece: Timeline<Text>,
+  returning: EventId,
+  at: Position,
+  value: Text,
+  id: EventId,
+) -> ProofOnly<Bool> {
+  claim if succeeds { result }
+
+  (before, asked) = (pinned_position(piece, id), asked_pin(piece, at))
+  (place, held) = (place_of(piece, id), value_of(piece, id))
+  piece.put_back(returning, at, value)
+  (after, holds) = (pinned_position(piece, id), value_of(piece, id))
+  if id == returning {
+    return proof_only(before is none and identical(after, some(asked)) and holds == value)
+  }
+
+  now = place_of(piece, id)
+  proof_only(identical(now, place) and holds == held)
 }
 
 pub fn events_lists_each_once(piece: Timeline<Text>, id: EventId) -> Bool {
@@ -275,6 +299,7 @@ pub type Edit =
   | add(Position)
   | move(EventId, Position)
   | remove(EventId)
+  | put_back(EventId, Position)
   | set_tempo(Position, Tempo)
   | remove_tempo_change(Position)
   | set_meter(Position, Meter)
@@ -308,6 +333,12 @@ fn apply(edit piece: Timeline<Text>, edge: Position, change: Edit) -> Bool {
       proof piece.keeps_edge(earlier, edge, beat, time, beat)
       prove piece.keeps_sides(earlier, edge, beat, time)
       true
+    }
+    :put_back(id, at) => {
+      // The event was gone during the first window, which therefore didn't deliver it.
+      is_safe = is_ahead(piece.beat_at(at), beat)
+      piece.put_back(id, at, "")
+      is_safe
     }
     :set_tempo(at, tempo) => {
       start = piece.beat_at(at)
@@ -388,6 +419,32 @@ pub fn windows_deliver_once_across_safe_edit(
   prove was_behind == (order(now, turns) < 0)
   prove second == if order(now, reopens) >= 0 and order(now, closes) < 0 { 1 } else { 0 }
   first + second == 1 or (first + second == 0 and (was_early or is_late))
+}
+
+// The same goes for an event that's removed and put back between two windows, so long as it comes
+// back on its side of the edge.
+pub fn windows_deliver_once_across_put_back(
+  edit piece: Timeline<Text>,
+  id: EventId,
+  start: Position,
+  edge: Position,
+  to: Position,
+  end: Position,
+) -> Bool {
+  claim if succeeds { result }
+
+  (opens, turns, closes) = (piece.seconds_at(start), piece.seconds_at(edge), piece.seconds_at(end))
+  was = time_of(piece, id) else return true
+  first = times_delivered(piece, id, start, edge)
+
+  _ = piece.remove(id)
+  piece.put_back(id, to, "")
+  now = time_of(piece, id) else return false
+  if was.is_less_than(turns) != now.is_less_than(turns) { return true }
+
+  second = times_delivered(piece, id, edge, end)
+  first + second == 1
+    or (first + second == 0 and (was.is_less_than(opens) or not now.is_less_than(closes)))
 }
 
 // With a playhead that exists, this jumps it, and otherwise it starts one.
@@ -528,6 +585,7 @@ fn make_edit(edit piece: Timeline<Text>, change: Edit) {
     :add(at) => _ = piece.add(at, "")
     :move(id, to) => _ = piece.move(id, to)
     :remove(id) => _ = piece.remove(id)
+    :put_back(id, at) => piece.put_back(id, at, "")
     :set_tempo(at, tempo) => _ = piece.set_tempo(at, tempo)
     :remove_tempo_change(at) => _ = piece.remove_tempo_change(at)
     :set_meter(at, meter) => piece.set_meter(at, meter)

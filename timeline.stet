@@ -41,7 +41,7 @@ pub type Timeline<T: Owned> {
   next_playhead: Int,
 }
   claim every id: EventId { @values.has(id) == @schedule.has(id) }
-  claim every id, _ in @values { Int(id) < @next_id }
+  claim first_id <= @next_id and every id, _ in @values { first_id <= Int(id) < @next_id }
   claim fit(@playheads, @schedule) and are_on(@playheads, @clock)
   claim every id, _ in @playheads { Int(id) < @next_playhead }
 
@@ -179,6 +179,14 @@ pub fn Timeline.remove(edit self, id: EventId) -> T? {
 // It's refused if the event is on the timeline, or if this timeline never gave out `id`. An id from
 // another timeline that happens to equal one of this timeline's is taken as this timeline's.
 pub fn Timeline.put_back(edit self, id: EventId, at: Position, take value: T) fails Refusal {
+  claim if succeeds {
+    not (old @values).has(id)
+      and identical(@values.get(id), some(old value))
+      and @schedule.has_put(old @schedule, id, (old self).pin_for(at))
+  }
+
+  claim if succeeds { @keeps_playheads(old self) }
+
   if @values.has(id) { fail :still_on_timeline }
   if not (first_id <= Int(id) < @next_id) { fail :id_never_given }
   (pin, position) = @pin_for(at)
