@@ -190,17 +190,25 @@ of them again, unless you write a claim that relies on one.
   barline on its beat. The other beat-pinned events move by the length of the new bars.
 - `add` and `move` pin their event where you asked, on the scale that you asked for. They and
   `remove` leave every other event where it was.
+- `put_back` pins its event as `add` would, with the value that you gave, and every other event
+  keeps its place and its value. Whatever calls you've made since adding an event, putting it back
+  at a beat or a time is accepted just if it's been removed.
+- If you remove an event and put it straight back where it was pinned, with its value, `events()`
+  has the same ids in the same order, and `event` gives each the same pin, beat, time and value.
+- `add` never gives an id that it gave before, whatever calls are made in between.
 - `events()` has each event once. It and `window` list by time, with ties in the order of adding.
 - A window has each event whose time is inside it once, and no others. So consecutive windows, with
   no edit between them, neither repeat nor skip an event.
 - After an edit that the table above calls safe, the edge has the same beat and time, and no event
-  has crossed it. So the windows on either side of that edit neither repeat nor skip an event.
+  has crossed it. So the windows on either side of that edit neither repeat nor skip an event. For
+  `put_back`, this covers an event that was gone before the first window. One that's removed and put
+  back on its side of the edge, both between the two windows, is also neither repeated nor skipped.
 - A report has each event that changed order with another, once, and no others. It's in the new
   order, and its indexes are right. If `remove_tempo_change` returns none, nothing has changed.
 - A meter change in the middle of a bar is refused, and every meter change is always on a barline.
 - From a playhead's start or jump until its next jump, whatever calls are made, it never delivers an
-  event twice. Each step delivers just the events that it's owed and that are before its new
-  position, so none that it's owed is left behind it.
+  event twice, even one that's removed and put back. Each step delivers just the events that it's
+  owed and that are before its new position, so none that it's owed is left behind it.
 - With no edits, each `step_to` delivers just the events of the window from the playhead to the
   step's end, and none of them was behind the playhead.
 - `step_to` delivers in the order of a window, with each event's true time and lateness.
@@ -236,6 +244,8 @@ listing or a report is there. The proofs rely on these checks, which would panic
   that the calls not named above leave a playhead where it is.
 - That each edit puts tempo and meter changes where you asked, and that events keep their values.
 - That valid tempo and meter edits are accepted, and which refusal an invalid one gets.
+- Which refusal `put_back` gives, that it refuses every id that wasn't given out, and that it accepts
+  a valid bar.
 - That fractions are in lowest terms.
-- Playback with many safe edits between its windows, and that each kind of unsafe edit can do harm
-  (proved.tests).
+- Playback with many safe edits between its windows, such as putting back an event that an earlier
+  window delivered, and that each kind of unsafe edit can do harm (proved.tests).

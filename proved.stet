@@ -259,7 +259,32 @@ pub fn tempo_edit_keeps_playhead(
   proof_only(identical(before, after))
 }
 
-fn listing(piece: Timeline<Text>) -> List<EventId> { piece.events().map(event => event.id) }
+fn listing(piece: Timeline<Text>) -> List<EventId> {
+  claim piece.has_times(result)
+
+  piece.events().map(event => event.id)
+}
+
+// Removing an event and putting it straight back is never refused. The listing then has the same
+// ids in the same order, and every event has the pin, beat, time and value that it had.
+pub fn put_back_undoes_remove(
+  edit piece: Timeline<Text>,
+  removed: EventId,
+  id: EventId,
+) -> ProofOnly<Bool> {
+  claim succeeds and result
+
+  at = pinned_position(piece, removed) else return proof_only(true)
+  (before, place, held) = (listing(piece), place_of(piece, id), value_of(piece, id))
+  spec earlier = piece
+  value = piece.remove(removed) else return proof_only(false)
+  piece.put_back(removed, at, value)
+  prove piece.has_pins_of(earlier)
+
+  (after, now, holds) = (listing(piece), place_of(piece, id), value_of(piece, id))
+  proof piece.same_pins_list_alike(earlier, after, before)
+  proof_only(after == before and identical(now, place) and holds == held)
+}
 
 // With no tempo, this removes the change at `at`.
 pub fn tempo_edit_reports_new_order(
@@ -580,6 +605,9 @@ fn playhead_of(action: Action) -> PlayheadId? {
 
 fn make_edit(edit piece: Timeline<Text>, change: Edit) {
   claim if succeeds { piece.keeps_playheads(old piece) } else { identical(piece, old piece) }
+  claim every id: EventId {
+    if (old piece).has_given(id) { piece.has_given(id) }
+  }
 
   match change {
     :add(at) => _ = piece.add(at, "")
@@ -594,7 +622,7 @@ fn make_edit(edit piece: Timeline<Text>, change: Edit) {
   }
 }
 
-// Makes a call, which may be refused. The claim is about a playhead that it doesn't name.
+// Makes a call, which may be refused. The first claim is about a playhead that it doesn't name.
 fn act(
   edit piece: Timeline<Text>,
   action: Action,
@@ -610,6 +638,8 @@ fn act(
           and ((old piece).owes(head, id) or not piece.has_passed(head, id)))
   }
 
+  claim if (old piece).has_given(id) { piece.has_given(id) }
+
   match action {
     :change(change) => make_edit(edit piece, change)
     :start(at) => _ = piece.start_playhead(at)
@@ -617,6 +647,48 @@ fn act(
     :jump(other, to) => _ = piece.jump(other, to)
     :discard(other) => _ = piece.discard_playhead(other)
   }
+}
+
+// Adds an event and then makes any calls, which may remove it and put it back.
+fn add_and_go_on(edit piece: Timeline<Text>, at: Position, actions: [Action]) -> EventId {
+  claim if succeeds { piece.has_given(result) } else { at is :bar(_) }
+
+  id = piece.add(at, "")
+  for action in actions {
+    invariant piece.has_given(id)
+
+    // No playhead is being followed, so any will do.
+    act(edit piece, action, head: 0, id, is_delivered: false) catch _ {}
+  }
+
+  id
+}
+
+pub fn add_never_repeats_an_id(
+  edit piece: Timeline<Text>,
+  first: Position,
+  actions: [Action],
+  second: Position,
+) -> Bool {
+  claim if succeeds { result }
+
+  id = add_and_go_on(edit piece, first, actions)
+  piece.add(second, "") != id
+}
+
+// Whatever calls were made since an event was added, it can be put back just if it's gone.
+pub fn removed_event_can_always_come_back(
+  edit piece: Timeline<Text>,
+  first: Position,
+  actions: [Action],
+  second: Position,
+) -> Bool {
+  claim if succeeds { result }
+
+  id = add_and_go_on(edit piece, first, actions)
+  is_gone = piece.event(id) is none
+  piece.put_back(id, second, "") catch _ { return not is_gone or second is :bar(_) }
+  is_gone
 }
 
 // Starts a playhead at `at`, or jumps an old one there.

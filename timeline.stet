@@ -3,7 +3,7 @@
 
 pub module
 
-part units, playheads, lemmas/owing, lemmas/playback
+part units, playheads, lemmas/owing, lemmas/playback, lemmas/undoing
 
 import ./fractions { fraction, is_integer, is_sum, order }
 import ./src/all_playheads { Playheads, are_on, are_with, carry_on, fit, have_made_room, stay }
@@ -179,6 +179,12 @@ pub fn Timeline.remove(edit self, id: EventId) -> T? {
 // It's refused if the event is on the timeline, or if this timeline never gave out `id`. An id from
 // another timeline that happens to equal one of this timeline's is taken as this timeline's.
 pub fn Timeline.put_back(edit self, id: EventId, at: Position, take value: T) fails Refusal {
+  claim if (old @values).has(id) or not (old self).has_given(id) {
+    fails
+  } else {
+    succeeds or at is :bar(_)
+  }
+
   claim if succeeds {
     not (old @values).has(id)
       and identical(@values.get(id), some(old value))
@@ -193,6 +199,8 @@ pub fn Timeline.put_back(edit self, id: EventId, at: Position, take value: T) fa
   @schedule.put(id, pin, position)
   @values[id] = value
 }
+
+internal spec fn Timeline.has_given(self, id: EventId) -> Bool { first_id <= Int(id) < @next_id }
 
 pub fn Timeline.event(self, id: EventId) -> Event<T>? {
   claim (result is not none) == @values.has(id)

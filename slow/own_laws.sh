@@ -7,6 +7,6 @@ set -eu
   sed -e '/^fn listing(/,$d' -e '\#^import \./src/#d' \
     -e 's#^import \./timeline#import music/timeline#' \
     -e 's#^import \./fractions#import music/timeline/fractions#' \
-    -e 's/Timeline<Text>/Timeline<Int>/' -e 's/add(at, "")/add(at, 0)/' proved.stet
+    -e 's/Text/Int/g' -e 's/add(at, "")/add(at, 0)/' proved.stet
   echo 'fn main() {}'
 } | scripts/release_importer.sh

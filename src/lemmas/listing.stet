@@ -73,3 +73,56 @@ pub proof fn Schedule.can_be_compared(
     @on_clock.ids_settle_order(earlier.on_clock, a, b)
   }
 }
+
+pub spec fn Schedule.has_pins_of(self, other: Schedule) -> Bool {
+  every id: EventId {
+    identical(@on_beats.positions.get(id), other.on_beats.positions.get(id))
+      and identical(@on_clock.positions.get(id), other.on_clock.positions.get(id))
+  }
+}
+
+// Every event has a time, but a proof only knows that of one whose time has been worked out.
+pub spec fn Schedule.has_time(self, clock: Scale, id: EventId) -> Bool {
+  any time: Fraction { @falls_at(clock, id, time) }
+}
+
+pub proof fn Schedule.same_pins_list_alike(
+  self,
+  other: Schedule,
+  clock: Scale,
+  ids: [EventId],
+  other_ids: [EventId],
+) {
+  require @has_pins_of(other), @is_sorted(clock, ids), other.is_sorted(clock, other_ids)
+  require has_same_events(ids, other_ids), every id in ids { @has_time(clock, id) }
+
+  claim ids == other_ids
+
+  if ids.size == 0 {
+    prove other_ids.size == 0 or ids.has(other_ids[0])
+  } else {
+    prove other_ids.has(ids[0])
+    (a, b) = (ids[0], other_ids[0])
+    prove ids.has(b)
+
+    // If the first events differed, each would come before the other.
+    if a != b {
+      prove @comes_first(clock, a, b) and other.comes_first(clock, b, a)
+      same_pins_compare_alike(self, other, clock, a, b)
+    }
+
+    @same_pins_list_alike(other, clock, ids[1..], other_ids[1..])
+  }
+}
+
+proof fn same_pins_compare_alike(
+  schedule: Schedule,
+  other: Schedule,
+  clock: Scale,
+  a: EventId,
+  b: EventId,
+) {
+  require schedule.has_pins_of(other), schedule.has_time(clock, a), schedule.has_time(clock, b)
+
+  claim not (schedule.comes_first(clock, a, b) and other.comes_first(clock, b, a))
+}
