@@ -139,8 +139,8 @@ One more at 60 bpm
 - **What it's owed.** An event that it hasn't delivered becomes owed at any moment when it's at or
   after the playhead, and stays owed until it's delivered or removed. So one that an edit carries
   behind the playhead comes late in the next step, and one that's added behind it isn't owed.
-- **An event that's put back** is the same event, so a playhead that has delivered it doesn't deliver
-  it again. For any other playhead it's like a new one, even if it was owed when it was removed.
+- **An event that's put back** is the same event, so a playhead that has delivered it doesn't
+  deliver it again. For any other it's like a new event, even if it was owed when it was removed.
 - **A step** delivers the owed events that are strictly before its end, in the order of a window.
   `lateness` is the playhead's time when the step began less the event's time, or zero if that's
   negative. A step of zero delivers just the late events, and a step backward is refused.
@@ -244,8 +244,8 @@ listing or a report is there. The proofs rely on these checks, which would panic
   that the calls not named above leave a playhead where it is.
 - That each edit puts tempo and meter changes where you asked, and that events keep their values.
 - That valid tempo and meter edits are accepted, and which refusal an invalid one gets.
-- Which refusal `put_back` gives, that it refuses every id that wasn't given out, and that it accepts
-  a valid bar.
+- Which refusal `put_back` gives, that it refuses every id that wasn't given out, and that it
+  accepts a valid bar.
 - That fractions are in lowest terms.
 - Playback with many safe edits between its windows, such as putting back an event that an earlier
   window delivered, and that each kind of unsafe edit can do harm (proved.tests).
