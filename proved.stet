@@ -440,7 +440,6 @@ pub fn windows_deliver_once_across_safe_edit(
   now = time_of(piece, id) else return first <= 1 and second == 0
   is_late = not now.is_less_than(closes)
   proof piece.keeps_side_of(earlier, edge, beat, turns, id, now)
-  prove if was is none { order(now, turns) >= 0 }
   prove was_behind == (order(now, turns) < 0)
   prove second == if order(now, reopens) >= 0 and order(now, closes) < 0 { 1 } else { 0 }
   first + second == 1 or (first + second == 0 and (was_early or is_late))

@@ -101,6 +101,7 @@ pub fn Track.arrange(self, events: Set<EventId>) -> List<EventId> {
 
   var run = List<EventId>()
   for id in events {
+    // `run` has each of this track's events that the loop has reached, once.
     invariant every other: EventId {
       run.count_of(other)
         == Int(events.has(other) and not _rest.has(other) and @positions.has(other))

@@ -65,7 +65,6 @@ pub proof fn Schedule.can_be_compared(
       if passes(before, after, a, b) { @on_beats.positions.has(a) != @on_beats.positions.has(b) }
     }
   } by {
-    prove before.has(a) and before.has(b)
     prove @comes_first(clock, a, b) and earlier.comes_first(earlier_clock, b, a)
 
     // Neither track can have swapped two of its own events.
@@ -103,7 +102,6 @@ pub proof fn Schedule.same_pins_list_alike(
   } else {
     prove other_ids.has(ids[0])
     (a, b) = (ids[0], other_ids[0])
-    prove ids.has(b)
 
     // If the first events differed, each would come before the other.
     if a != b {
