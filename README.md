@@ -178,55 +178,73 @@ Set them before playback starts, or once the edge has reached beat 0.
 
 ## What's proved
 
-These hold for every call that returns. They're checked for timelines whose values are Text.
+These hold for every call that returns. They're proved for timelines whose values are Text.
 proved.stet states most of them in terms of the calls that you'd make. Your own release proves none
 of them again, unless you write a claim that relies on one.
+
+**Tempos and bars**
 
 - Converting a beat to a time and back returns it exactly, as does the reverse, and a later beat
   always has a later time.
 - Setting or removing a tempo never alters a beat-pinned event's beat or a time-pinned event's time.
 - Setting or removing a meter alters no event's beat or time.
+- A meter change in the middle of a bar is refused, and every meter change is always on a barline.
 - Inserting bars leaves each time-pinned event at its time, and each beat-pinned event before the
   barline on its beat. The other beat-pinned events move by the length of the new bars.
-- `add` and `move` pin their event where you asked, on the scale that you asked for. They and
-  `remove` leave every other event where it was.
-- `put_back` pins its event as `add` would, with the value that you gave, and every other event
-  keeps its place and its value. Whatever calls you've made since adding an event, putting it back
-  at a beat or a time is accepted just if it's been removed.
+- A report has each event that changed order with another, once, and no others. It's in the new
+  order, and its indexes are right. If `remove_tempo_change` returns none, nothing has changed.
+
+**Events**
+
+- `add`, `move` and `put_back` pin their event where you asked, on the scale that you asked for.
+  They and `remove` leave every other event pinned where it was.
+- `put_back` gives its event the value that you passed, and every other event keeps its own.
+- A removed event can always be put back at a beat or a time, whatever you've done since. One that's
+  still on the timeline can't be put back.
 - If you remove an event and put it straight back where it was pinned, with its value, `events()`
   has the same ids in the same order, and `event` gives each the same pin, beat, time and value.
 - `add` never gives an id that it gave before, whatever calls are made in between.
+
+**Listings and windows**
+
 - `events()` has each event once. It and `window` list by time, with ties in the order of adding.
 - A window has each event whose time is inside it once, and no others. So consecutive windows, with
   no edit between them, neither repeat nor skip an event.
-- After an edit that the table above calls safe, the edge has the same beat and time, and no event
-  has crossed it. So the windows on either side of that edit neither repeat nor skip an event. For
-  `put_back`, this covers an event that was gone before the first window. One that's removed and put
-  back on its side of the edge, both between the two windows, is also neither repeated nor skipped.
-- A report has each event that changed order with another, once, and no others. It's in the new
-  order, and its indexes are right. If `remove_tempo_change` returns none, nothing has changed.
-- A meter change in the middle of a bar is refused, and every meter change is always on a barline.
+- Nor do two windows with one safe edit between them, as the table above defines it. The proof
+  leaves out changing a `value`, and covers `put_back` only at or after the edge.
+- Nor do they if, between them, you remove an event and put it back on the same side of the edge.
+
+These proofs look at just two windows, and know nothing of what earlier ones delivered. If an
+earlier window delivered an event, and you put it back at or after the edge, it comes again.
+
+**Playheads**
+
 - From a playhead's start or jump until its next jump, whatever calls are made, it never delivers an
-  event twice, even one that's removed and put back. Each step delivers just the events that it's
-  owed and that are before its new position, so none that it's owed is left behind it.
-- With no edits, each `step_to` delivers just the events of the window from the playhead to the
-  step's end, and none of them was behind the playhead.
+  event twice, even one that's removed and put back.
+- Each step delivers exactly the events that it's owed before its new position, so none that it's
+  owed is left behind it. An event that's put back behind it isn't owed, even if it was before.
+- With no edits since the playhead started or jumped, each `step_to` delivers exactly the events of
+  the window from the playhead to the step's end, and none of them is late.
 - `step_to` delivers in the order of a window, with each event's true time and lateness.
-- A playhead starts or jumps where you asked, on the scale that you asked for. `step_by` goes as far
-  as you asked and keeps the pin, and is refused just if it's backward.
+- A playhead starts or jumps where you asked, on the scale that you asked for.
+- `step_by` refuses a step backward. Any other goes as far as you asked, and keeps the pin.
 - Setting or removing a tempo never alters a beat-pinned playhead's beat or a time-pinned playhead's
-  time. Inserted bars carry a beat-pinned playhead that's past their barline by their length, and
-  leave any other where it's pinned.
-- A refused call changes nothing, in the playheads or anywhere else.
+  time.
+- Inserting bars moves a beat-pinned playhead that's past the barline by the length of the new bars,
+  and leaves any other playhead where it's pinned.
+
+**Every call**
+
+- A refused call changes nothing in the timeline or its playheads.
 - No call trips the internal checks on signs and on repeated events: a helper is never handed a
-  number with the wrong sign, or an event that it already has. This one also covers a call that
+  number with the wrong sign, or an event that it already has. This holds even for a call that
   doesn't return.
 
 **Where the proofs stop.** They take a bar's beat and length from `beat_at` and `meter_at`, and
 those answers are only tested. They hold for whatever tempos and meters the maps have, and don't say
-that an edit left the right ones there. The proof about plain windows is of one edit between two of
-them, and supposes that neither is refused, which can only happen to a position given as a bar.
-The proofs about a step are for a `deliver` that just records what it's given.
+that `new` or an edit left the right ones there. The proofs about windows suppose that no window is
+refused, which can only happen to a position given as a bar. The proofs about a step are for a
+`deliver` that just records what it's given.
 
 **Checked on every call:** that reducing a fraction leaves no remainder, that inserting bars leaves
 later meter changes on their barlines, and that an event which is looked up in the middle of a
