@@ -1,0 +1,2 @@
+#!/bin/sh
+exec scripts/run_optimized.sh speed/long_edits.stet
