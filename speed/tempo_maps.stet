@@ -1,6 +1,6 @@
 // Long tempo maps for the programs in this folder, and ways to check them.
 
-import timeline { PlayheadId, Tempo, Timeline, bars_of, beat, bpm }
+import timeline { PlayheadId, Refusal, Tempo, Timeline, bars_of, beat, bpm }
 import timeline/fractions { Fraction, fraction }
 
 pub fn empty_piece() -> Timeline<Int> { Timeline<Int>.new(bpm(120), bars_of(4)) }
@@ -8,6 +8,11 @@ pub fn empty_piece() -> Timeline<Int> { Timeline<Int>.new(bpm(120), bars_of(4)) 
 pub fn slider_tempo(i: Int) -> Tempo { bpm(11_000 + (i * 7919) % 2000, 100) }
 
 pub fn tracked_tempo(i: Int) -> Tempo { bpm(60_000 + (i * 7919) % 120_000, 1000) }
+
+// A beat's length is a whole number of microseconds, as in MIDI.
+pub fn midi_tempo(i: Int) -> Tempo {
+  Tempo.new(fraction(480_000 + (i * 7919) % 40_000, 1_000_000))
+}
 
 // Has a tempo on each beat, as from tracking a recording.
 pub fn tracked_piece(beats: Int) -> Timeline<Int> {
@@ -21,6 +26,43 @@ pub fn conduct(edit piece: Timeline<Int>, head: PlayheadId, tempo: Tempo) {
   _ = piece.step_by(head, fraction(1, 2), _ => {})
   at = piece.playhead(head) else panic("the playhead wasn't discarded")
   _ = piece.set_tempo(:beat(at.beat), tempo)
+}
+
+// Has the tempos that were set live in some takes, each from beat 0.
+pub fn conducted_piece(
+  takes: Int,
+  steps: Int,
+  tempo: fn(Int) -> Tempo fails Refusal,
+) -> Timeline<Int> {
+  var piece = empty_piece()
+  head = piece.start_playhead(beat(0))
+  for earlier_takes in 0..takes {
+    _ = piece.jump(head, beat(0))
+    for step in 1..=steps {
+      conduct(edit piece, head, tempo(earlier_takes * steps + step))
+    }
+  }
+
+  _ = piece.discard_playhead(head)
+  piece
+}
+
+// The exact numbers grow differently in each. The first has long times, the second has long beats,
+// the third has both, and the last has neither.
+pub type MapKind = tracked | midi | rehearsed | whole_bpm
+
+// Each has 2,000 tempos or so, and lasts over 600 beats.
+pub fn MapKind.piece(self) -> Timeline<Int> {
+  match self {
+    :tracked => tracked_piece(2000)
+    :midi => conducted_piece(1, 2000, midi_tempo)
+    :rehearsed => conducted_piece(3, 640, slider_tempo)
+    :whole_bpm => {
+      var piece = empty_piece()
+      for i in 1..=2000 { _ = piece.set_tempo(beat(i), bpm(60 + (i * 7919) % 120)) }
+      piece
+    }
+  }
 }
 
 // Returns a new timeline that has been given the tempos of `piece` in order.
