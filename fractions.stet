@@ -7,9 +7,9 @@ pub module
 
 part lemmas/arithmetic
 
-import big { Integer, Nat }
+import big { Integer, power }
 
-// Every function here returns a Fraction in lowest terms.
+// Every public function here returns a Fraction in lowest terms.
 pub type Fraction { numerator: Integer, denominator: Integer }
   claim @denominator.value() > 0
 
@@ -44,12 +44,54 @@ pub fn Fraction.from_integer(take whole: Integer) -> Fraction {
 // Returns the numerator, and the denominator, which is positive.
 pub fn Fraction.parts(self) -> (Integer, Integer) { (@numerator, @denominator) }
 
+// The denominator's length in 64-bit words, which is what the cost of arithmetic depends on.
+internal fn Fraction.words(self) -> Size { @denominator.magnitude.limbs.size }
+
 // Returns -1, 0 or 1, as this is less than, equal to or greater than `other`.
 pub fn Fraction.compare(self, other: Fraction) -> Int {
   claim result == order(self, other)
 
   if @denominator == other.denominator { return @numerator.compare(other.numerator) }
-  @numerator.mul(other.denominator).compare(other.numerator.mul(@denominator))
+
+  // Long fractions are slow to multiply out, and their leading bits nearly always settle it.
+  if i128(@words()) * other.words() > 200 and @sign() > 0 and other.sign() > 0 {
+    (own, others) = (@bounds(), other.bounds())
+    if multiply_out(own.high, others.low) < 0 { return -1 }
+    if multiply_out(own.low, others.high) > 0 { return 1 }
+  }
+
+  multiply_out(self, other)
+}
+
+fn multiply_out(a: Fraction, b: Fraction) -> Int {
+  claim result == order(a, b)
+
+  a.numerator.mul(b.denominator).compare(b.numerator.mul(a.denominator))
+}
+
+// These aren't in lowest terms, so they're only for comparing.
+type Bounds { low: Fraction, high: Fraction }
+
+// Returns short fractions that are just below and just above this one.
+fn Fraction.bounds(self) -> Bounds {
+  require @sign() > 0
+  claim order(result.low, self) <= 0 and order(self, result.high) <= 0
+
+  dropped = @denominator.magnitude.bit_length() - 63
+  if dropped <= 0 { return Bounds { low: self, high: self } }
+  (numerator, denominator) = (@numerator.shr(dropped), @denominator.shr(dropped))
+  proof powers_of_two_rise(dropped, dropped + 62)
+  proof rounding_bounds_ratio(
+    @top(),
+    @bottom(),
+    numerator.value(),
+    denominator.value(),
+    power(2, dropped),
+  )
+  Bounds {
+    low: Fraction { numerator, denominator: denominator.add_int(1) },
+    high: Fraction { numerator: numerator.add_int(1), denominator },
+  }
 }
 
 pub fn Fraction.is_less_than(self, other: Fraction) -> Bool {
@@ -68,13 +110,17 @@ pub fn Fraction.sign(self) -> Int {
 pub fn Fraction.add(self, other: Fraction) -> Fraction {
   claim is_sum(result, self, other)
 
-  numerator = @numerator.mul(other.denominator).add(other.numerator.mul(@denominator))
-
-  // Whatever cancels divides the square of what the denominators share. That's small if either of
-  // them is, so this is much faster than a gcd of the sum's own two parts.
+  // A gcd of two long numbers is by far the slowest step. Only a factor that the denominators share
+  // can cancel, so the sum is put over just that, and the rest of them is multiplied in afterward.
   shared_factor = gcd(@denominator, other.denominator)
-  common = numerator.magnitude.gcd(shared_factor.mul(shared_factor))
-  canceled(numerator, @denominator.mul(other.denominator), common)
+  own_rest = divide_exactly(@denominator, shared_factor)
+  other_rest = divide_exactly(other.denominator, shared_factor)
+  scaled =
+    in_lowest_terms(@numerator.mul(other_rest).add(other.numerator.mul(own_rest)), shared_factor)
+  Fraction {
+    numerator: scaled.numerator,
+    denominator: scaled.denominator.mul(own_rest).mul(other_rest),
+  }
 }
 
 pub fn Fraction.sub(self, other: Fraction) -> Fraction {
@@ -125,24 +171,35 @@ fn in_lowest_terms(take numerator: Integer, take denominator: Integer) -> Fracti
 }
 
 // Divides both parts by a factor that they have in common.
-fn canceled(take numerator: Integer, take denominator: Integer, take common: Nat) -> Fraction {
-  require denominator.sign() > 0
+fn canceled(take numerator: Integer, take denominator: Integer, common: Integer) -> Fraction {
+  require denominator.sign() > 0, common.sign() >= 0
   claim result.top() * (old denominator).value() == (old numerator).value() * result.bottom()
 
-  if common.to_u64() == 1 { return Fraction { numerator, denominator } }
-  factor = common.to_integer()
+  if is_one(common) { return Fraction { numerator, denominator } }
   Fraction {
-    numerator: divide_exactly(numerator, factor),
-    denominator: divide_exactly(denominator, factor),
+    numerator: divide_exactly(numerator, common),
+    denominator: divide_exactly(denominator, common),
   }
 }
 
-fn gcd(a: Integer, b: Integer) -> Nat { a.magnitude.gcd(b.magnitude) }
+// Dividing a long number takes time even if it's by 1, so this and `divide_exactly` skip that.
+fn gcd(a: Integer, b: Integer) -> Integer {
+  claim result.value() >= 0
+
+  if is_one(a) or is_one(b) {
+    Integer.from_int(1)
+  } else {
+    a.magnitude.gcd(b.magnitude).to_integer()
+  }
+}
+
+fn is_one(number: Integer) -> Bool { number.to_int() == 1 }
 
 // The library's gcd isn't proved, so its answer is checked here.
 fn divide_exactly(number: Integer, factor: Integer) -> Integer {
   claim result.value() * factor.value() == number.value()
 
+  if is_one(factor) { return number }
   division = divide(number, factor)
   if not division.remainder.is_zero() { panic("a common factor leaves no remainder") }
   division.quotient

@@ -36,3 +36,26 @@ test "parts can outgrow 64 bits" {
   expect "{tiny.mul(tiny)}" == "1/85070591730234615847396907784232501249"
   expect fraction(Int.min_value()).div(tiny).mul(tiny) == fraction(Int.min_value())
 }
+
+// Returns a fraction near `number`, whose parts are about `words` 64-bit words long.
+fn lengthened(number: Fraction, words: Int) -> Fraction {
+  var nudge = fraction(1)
+  for n in 0..words { nudge = nudge.mul(fraction(1, Int.max_value() - 2 * n)) }
+  number.add(nudge)
+}
+
+fn expect_same_parts(actual: Fraction, numerator: Integer, denominator: Integer) {
+  (top, bottom) = actual.parts()
+  expect top.mul(denominator) == numerator.mul(bottom)
+  expect top.magnitude.gcd(bottom.magnitude).to_u64() == 1
+}
+
+test "long fractions compare and add exactly, however near they are" {
+  left = lengthened(fraction(each(-7, 0, 7), 3), each(1, 20, 220))
+  right = lengthened(fraction(each(-7, 0, 7, 8), 3), each(0, 20, 21, 220))
+  ((a, b), (c, d)) = (left.parts(), right.parts())
+  expect left.compare(right) == a.mul(d).compare(c.mul(b))
+  expect right.compare(left) == -left.compare(right)
+  expect_same_parts(left.add(right), a.mul(d).add(c.mul(b)), b.mul(d))
+  expect_same_parts(left.sub(right), a.mul(d).sub(c.mul(b)), b.mul(d))
+}

@@ -112,6 +112,26 @@ pub proof fn whole_numbers_agree(a: Fraction, b: Fraction, whole: Int) {
   claim order(a, b) == 0 and a.top().sign() == whole.sign()
 }
 
+proof fn powers_of_two_rise(low: Int, high: Int) {
+  require low <= high
+  decreases high - low
+  claim power(2, low) <= power(2, high)
+
+  if low < high { powers_of_two_rise(low, high - 1) }
+}
+
+// `a` and `b` are `top` and `bottom` divided by `unit`, and rounded down.
+proof fn rounding_bounds_ratio(top: Int, bottom: Int, a: Int, b: Int, unit: Int) {
+  require top > 0, 0 < unit <= bottom
+  require a * unit <= top < (a + 1) * unit, b * unit <= bottom < (b + 1) * unit
+
+  claim b > 0, a * bottom <= top * (b + 1), top * b <= (a + 1) * bottom
+
+  prove a >= 0 and b > 0
+  prove a * bottom <= a * (b + 1) * unit <= top * (b + 1)
+  prove top * b <= (a + 1) * unit * b <= (a + 1) * bottom
+}
+
 // The numerator of a - b.
 spec fn gap(a: Fraction, b: Fraction) -> Int {
   claim result.sign() == order(a, b)
