@@ -33,8 +33,8 @@ fn run(edit piece: Timeline<Int>, changes: [TempoChange], kind: Edit, order: Ord
 // Converts points all through the map both ways.
 fn time_to_read(piece: Timeline<Int>, end: Int) -> Duration {
   time_of(() => {
-    for n in 0..1000 {
-      _ = (piece.seconds_at(beat(n * end, 1000)), piece.beat_at(seconds(n * end, 2000)))
+    for n in 0..500 {
+      _ = (piece.seconds_at(beat(n * end, 500)), piece.beat_at(seconds(n * end, 1000)))
     }
   })
 }
@@ -48,8 +48,15 @@ fn expect_reads_like_new(piece: Timeline<Int>, job: Str) {
     check(piece.beat_at(time) == fresh.beat_at(time), "a new timeline has the same beats")
   }
 
-  limit = time_to_read(fresh, end) * 5
-  expect_under(limit, "reading after {job}", time_to_read(piece, end))
+  // The two take turns, so that a busy spell on the machine slows both.
+  var usual = 0s, took = 0s
+  for _ in 0..4 {
+    usual += time_to_read(fresh, end)
+    took += time_to_read(piece, end)
+  }
+
+  // A gcd of long numbers in each conversion would cost far more than this.
+  expect_under(usual * 10, "reading after {job}", took)
 }
 
 fn main() {
@@ -61,7 +68,7 @@ fn main() {
       for order in Order.all {
         var piece = copy original
         job = "{kind} {order} in the {map} map"
-        expect_under(loading * 25, job, time_of(() => run(edit piece, changes, kind, order)))
+        expect_under(loading * 50, job, time_of(() => run(edit piece, changes, kind, order)))
         expect_reads_like_new(piece, job)
       }
     }

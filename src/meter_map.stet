@@ -106,6 +106,7 @@ pub fn MeterMap.insert_beats(edit self, barline: Fraction, length: Fraction) {
 fn on_barlines(take bars: Scale) -> MeterMap fails Refusal {
   claim if succeeds { identical(result.bars, old bars) } else { fails :strands_meter_change(_) }
 
+  bars.settle(bars.segments.size)
   for change in bars.segments {
     if not change.value.is_whole() { fail :strands_meter_change(change.beat) }
   }

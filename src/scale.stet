@@ -20,10 +20,12 @@ fn Segment.start(self, axis: Axis) -> read Fraction {
   }
 }
 
+fn Segment.gain_at(self, beat: Fraction) -> Fraction { beat.sub(@beat).mul(@rate) }
+
 fn Segment.value_at(self, beat: Fraction) -> Fraction {
   claim @reads(beat, result)
 
-  beat.sub(@beat).mul(@rate).add(@value)
+  @gain_at(beat).add(@value)
 }
 
 fn Segment.beat_at(self, value: Fraction) -> Fraction {
@@ -34,8 +36,13 @@ fn Segment.beat_at(self, value: Fraction) -> Fraction {
 }
 
 // The first segment starts at beat 0 and also reaches back before it. The last one never ends.
-pub type Scale { pub readonly segments: List<Segment> }
-  claim @segments.size > 0 and @segments[0].beat.top() == 0 and @segments[0].value.top() == 0
+//
+// An edit adds the same amount to the value of every later segment. That's too slow to do each time
+// in a long map, so only the first `settled` segments have their true values, and the rest are all
+// short by `shift`. An edit moves the border between the two parts to itself.
+pub type Scale { pub readonly segments: List<Segment>, pub readonly settled: Int, shift: Fraction }
+  claim 0 < @settled <= @segments.size
+  claim @segments[0].beat.top() == 0 and @segments[0].value.top() == 0
   claim every segment in @segments { segment.rate.top() > 0 }
 
   // Each segment starts after the one before it, and from the value that that one has reached.
@@ -49,25 +56,35 @@ pub type Scale { pub readonly segments: List<Segment> }
 pub fn Scale.new(take rate: Fraction) -> Scale {
   require rate.sign() > 0
 
-  Scale { segments: [Segment { beat: fraction(0), value: fraction(0), rate }] }
+  opening = Segment { beat: fraction(0), value: fraction(0), rate }
+  Scale { segments: [opening], settled: 1, shift: fraction(0) }
 }
 
 pub fn Scale.value_at(self, beat: Fraction) -> Fraction {
   claim @reads(beat, result)
 
-  @segments[@index_at(:beat, beat)].value_at(beat)
+  at = @index_at(beat)
+  segment = @segments[at]
+  if at < @settled { return segment.value_at(beat) }
+
+  // The segment's value is likely to be the longest term, so it's added last.
+  segment.gain_at(beat).add(@shift).add(segment.value)
 }
 
 pub fn Scale.beat_at(self, value: Fraction) -> Fraction {
   claim @reads(result, value)
 
-  at = @index_at(:value, value)
-  beat = @segments[at].beat_at(value)
-  proof edges_agree(self, at, beat, value)
-  beat
+  at = @search(:value, value, 0, @settled)
+  if at < @settled - 1 or @is_settled() { return @segments[at].beat_at(value) }
+
+  unshifted = value.sub(@shift)
+  later = @search(:value, unshifted, at, @segments.size)
+  @segments[later].beat_at(if later == at { value } else { unshifted })
 }
 
-pub fn Scale.rate_at(self, beat: Fraction) -> Fraction { @segments[@index_at(:beat, beat)].rate }
+pub fn Scale.rate_at(self, beat: Fraction) -> Fraction { @segments[@index_at(beat)].rate }
+
+pub fn Scale.is_settled(self) -> Bool { @settled == @segments.size }
 
 // Sets the rate from `beat` until the next change. Later changes stay on their beats.
 pub fn Scale.set_rate(edit self, take beat: Fraction, take rate: Fraction) {
@@ -76,15 +93,10 @@ pub fn Scale.set_rate(edit self, take beat: Fraction, take rate: Fraction) {
   // The opening rate reaches back before beat 0, so setting that one alters earlier readings too.
   claim @reads_as(old self, until: old beat, has_count_in: (old beat).top() > 0)
 
-  spec (earlier, until) = (self, beat)
-  at = @index_at(:beat, beat)
-  spec kept = if order(@segments[at].beat, beat) == 0 { at } else { at + 1 }
-  later = @segments.split_off(at + 1)
+  at = @index_at(beat)
+  later = @split_off(at + 1)
   if @segments[at].beat == beat { @segments[at].rate = rate } else { @append(beat, rate) }
-  for segment in take later { @append(segment.beat, segment.rate) }
-
-  proof shared_segments_read_alike(self, earlier, kept, until)
-  proof all_scales_start_alike(self, earlier, until)
+  @rejoin(later)
 }
 
 // Returns false if no change is at `beat`. The opening rate isn't a change, so it always stays.
@@ -95,19 +107,12 @@ pub fn Scale.remove_change(edit self, beat: Fraction) -> Bool {
     identical(self, old self)
   }
 
-  at = @index_at(:beat, beat)
+  at = @index_at(beat)
   if at == 0 or @segments[at].beat != beat { return false }
 
-  spec earlier = self
-  later = @segments.split_off(at + 1)
-  @segments.truncate(at)
-  for i, segment in take later {
-    invariant @shares(earlier, at, beat) and @segments.size == at + i
-
-    @append(segment.beat, segment.rate)
-  }
-
-  proof shared_segments_read_alike(self, earlier, at, beat)
+  later = @split_off(at + 1)
+  _ = @split_off(at)
+  @rejoin(later)
   true
 }
 
@@ -116,50 +121,97 @@ pub fn Scale.insert_beats(edit self, beat: Fraction, length: Fraction) {
   require length.sign() >= 0
   claim @reads_as(old self, until: beat, has_count_in: true)
 
-  spec earlier = self
-  kept = @index_at(:beat, beat) + 1
-  later = @segments.split_off(kept)
-  for i, segment in later {
-    invariant i == later.size
-      or order(@last_change(), later[i].beat) < 0
-      or (i > 0 and is_sum(@last_change(), later[i - 1].beat, length))
-    invariant @shares(earlier, kept, beat) and @segments.size == kept + i
+  later = @split_off(@index_at(beat) + 1)
+  for segment in later { @append(segment.beat.add(length), segment.rate) }
+}
 
-    @append(segment.beat.add(length), segment.rate)
+// Gives each of the first `count` segments its true value.
+pub fn Scale.settle(edit self, count: Int) {
+  require count <= @segments.size
+
+  while @settled < count {
+    @segments[@settled].value = @segments[@settled - 1].value_at(@segments[@settled].beat)
+    @settled += 1
   }
 
-  proof shared_segments_read_alike(self, earlier, kept, beat)
+  if @is_settled() { @shift = fraction(0) }
 }
+
+// Keeps the first `count` segments, all settled. Returns the rest, whose values are right only in
+// relation to each other.
+fn Scale.split_off(edit self, count: Int) -> List<Segment> {
+  require 0 < count <= @segments.size
+
+  // The border can go back to `count` or on to the end, whichever is nearer.
+  if @segments.size - @settled < @settled - count {
+    @settle(@segments.size)
+  } else {
+    @settle(count)
+  }
+
+  if not @is_settled() {
+    for edit segment in @segments[count..@settled] { segment.value = segment.value.sub(@shift) }
+  }
+
+  @settled = count
+  @shift = fraction(0)
+  @segments.split_off(count)
+}
+
+// Puts back segments that were split off, to carry on from the value that the scale now reaches.
+fn Scale.rejoin(edit self, take later: List<Segment>) {
+  first = later.first() else return
+  @shift = @segments[@settled - 1].value_at(first.beat).sub(first.value)
+  @segments.append(later)
+  if @shift.sign() == 0 {
+    @settled = @segments.size
+  } else if @is_slowed_by_shift() {
+    @settle(@segments.size)
+  }
+}
+
+// A sum is quick unless two of its terms are long. So a long shift slows the reading of a segment
+// with a long value and a short beat, and adds little to one whose beat is long anyway.
+fn Scale.is_slowed_by_shift(self) -> Bool {
+  later = @segments[@settled..]
+  slowed =
+    later.count(segment => segment.is_dwarfed_by(@shift) and segment.is_dwarfed_by(segment.value))
+  slowed > 2 * later.count(segment => not segment.is_dwarfed_by(@shift))
+}
+
+fn Segment.is_dwarfed_by(self, number: Fraction) -> Bool { number.words() > 4 * @beat.words() + 4 }
 
 fn Scale.append(edit self, take beat: Fraction, take rate: Fraction) {
   require rate.sign() > 0
-  claim identical(@last_change(), old beat)
-  claim identical(@segments[..@segments.size - 1], old @segments)
 
   // A `require` would run before the call began, leaving Scale's claim about it nothing to prove.
   last = @segments[@segments.size - 1]
   if not last.beat.is_less_than(beat) { panic("changes are appended in order") }
   value = last.value_at(beat)
   @segments.push(Segment { beat, value, rate })
+  @settled += 1
 }
+
+fn Scale.index_at(self, beat: Fraction) -> Int { @search(:beat, beat, 0, @segments.size) }
 
 // Finds the segment that a beat or a value is in. The search is written out because a proof can't
 // rely on big arithmetic inside partition_point's closure.
-fn Scale.index_at(self, axis: Axis, point: Fraction) -> Int {
-  claim 0 <= result < @segments.size
-  claim result == 0 or order(@segments[result].start(axis), point) <= 0
-  claim result == @segments.size - 1 or order(point, @segments[result + 1].start(axis)) < 0
+fn Scale.search(self, axis: Axis, point: Fraction, start: Int, end: Int) -> Int {
+  require 0 <= start < end <= @segments.size
+  claim start <= result < end
+  claim result == start or order(@segments[result].start(axis), point) <= 0
+  claim result == end - 1 or order(point, @segments[result + 1].start(axis)) < 0
 
-  var low = 0, high: Int = @segments.size
+  var low = start, high = end
   while high - low > 1 {
     decreases high - low
-    invariant 0 <= low < high <= @segments.size  // At least one segment is left.
+    invariant start <= low < high <= end  // At least one segment is left.
 
     // The point isn't before the start of segment `low`.
-    invariant low == 0 or order(@segments[low].start(axis), point) <= 0
+    invariant low == start or order(@segments[low].start(axis), point) <= 0
 
     // And it's before the start of segment `high`.
-    invariant high == @segments.size or order(point, @segments[high].start(axis)) < 0
+    invariant high == end or order(point, @segments[high].start(axis)) < 0
 
     middle = (low + high) / 2
     if point.is_less_than(@segments[middle].start(axis)) { high = middle } else { low = middle }

@@ -36,3 +36,39 @@ test "beats that are inserted at a change take its rate, and delay the later cha
   scale.insert_beats(fraction(4), fraction(3))
   expect scale.readings([4, 7, 13, 14]) == "4 5 7 9"
 }
+
+type Beat = Int where 0 <= it <= 12
+type Step = set(Beat, Rate) | remove(Beat) | insert(Beat)
+type Steps = List<Step> where it.size <= 40
+
+// A few long rates are enough to make a shift that has to be settled.
+type Rate = one | third | long(u8)
+
+fn Rate.fraction(self) -> Fraction {
+  match self {
+    :one => fraction(1)
+    :third => fraction(1, 3)
+    :long(n) => {
+      root = fraction(Int.max_value(), Int.max_value() - 1 - n)
+      root.mul(root).mul(root).mul(root)
+    }
+  }
+}
+
+test "the readings depend only on the changes, and not on the order of editing" (steps: Steps) {
+  var scale = sample()
+  for step in steps {
+    match step {
+      :set(beat, rate) => scale.set_rate(fraction(beat), rate.fraction())
+      :remove(beat) => _ = scale.remove_change(fraction(beat))
+      :insert(beat) => scale.insert_beats(fraction(beat), fraction(1))
+    }
+
+    // Each change is on a whole beat, so the value can be added up a beat at a time.
+    var value = fraction(0)
+    for beat in 0..14 {
+      expect scale.value_at(fraction(beat)) == value and scale.beat_at(value) == fraction(beat)
+      value = value.add(scale.rate_at(fraction(beat)))
+    }
+  }
+}
