@@ -65,7 +65,11 @@ fn Timeline.advance(edit self, id: PlayheadId, end: Position) -> List<EventId> f
       and @schedule.is_sorted(@clock, result)
   }
 
-  point = @point_at(end)
+  point = match end {
+    :seconds(time) => Point.at(@clock, :time, time, near: @playheads[id].point)
+    else => @point_at(end)
+  }
+
   prove @playheads[id].fits(@schedule) and @playheads[id].is_on(@clock)
   if point.seconds.is_less_than(@playheads[id].point.seconds) { fail :step_backward }
   prove @playheads[id].point.is_at_or_before(point)

@@ -260,11 +260,13 @@ fn Timeline.describe(self, ids: [EventId]) -> List<Event<T>> {
   claim if @schedule.is_sorted(@clock, ids) { @is_in_order_of_time(result) }
 
   var events = List<Event<T>>()
-  for done, id in ids {
+  for done, (pin, point) in take @schedule.locate_all(@clock, ids) {
     invariant events.map(event => event.id) == ids[..done]
     invariant every event in events { @schedule.falls_at(@clock, event.id, event.seconds) }
 
-    events.push(@event(id) else panic("the schedule lists only its own events"))
+    id = ids[done]
+    value = @values.get(id) else panic("each event on the schedule has a value")
+    events.push(Event { id, pin, beat: point.beat, seconds: point.seconds, value })
   }
 
   events

@@ -63,7 +63,12 @@ pub fn Scale.new(take rate: Fraction) -> Scale {
 pub fn Scale.value_at(self, beat: Fraction) -> Fraction {
   claim @reads(beat, result)
 
-  at = @index_at(beat)
+  @value_in(@index_at(beat), beat)
+}
+
+fn Scale.value_in(self, at: Int, beat: Fraction) -> Fraction {
+  require 0 <= at < @segments.size
+
   segment = @segments[at]
   if at < @settled { return segment.value_at(beat) }
 
@@ -80,6 +85,36 @@ pub fn Scale.beat_at(self, value: Fraction) -> Fraction {
   unshifted = value.sub(@shift)
   later = @search(:value, unshifted, at, @segments.size)
   @segments[later].beat_at(if later == at { value } else { unshifted })
+}
+
+// These two convert from a point where the scale is known to read `known_value`. If that's in the
+// same segment, they only add the distance from it. That's quick even if the segment's beat and
+// value are both long, which makes the plain conversions slow.
+
+pub fn Scale.value_near(
+  self,
+  beat: Fraction,
+  known_beat: Fraction,
+  known_value: Fraction,
+) -> Fraction {
+  claim if @reads(known_beat, known_value) { @reads(beat, result) }
+
+  at = @index_at(beat)
+  if not @has_beat(at, known_beat) { return @value_in(at, beat) }
+  beat.sub(known_beat).mul(@segments[at].rate).add(known_value)
+}
+
+pub fn Scale.beat_near(
+  self,
+  value: Fraction,
+  known_beat: Fraction,
+  known_value: Fraction,
+) -> Fraction {
+  claim if @reads(known_beat, known_value) { @reads(result, value) }
+
+  at = @index_at(known_beat)
+  beat = value.sub(known_value).div(@segments[at].rate).add(known_beat)
+  if @has_beat(at, beat) { beat } else { @beat_at(value) }
 }
 
 pub fn Scale.rate_at(self, beat: Fraction) -> Fraction { @segments[@index_at(beat)].rate }
@@ -190,6 +225,14 @@ fn Scale.append(edit self, take beat: Fraction, take rate: Fraction) {
   value = last.value_at(beat)
   @segments.push(Segment { beat, value, rate })
   @settled += 1
+}
+
+fn Scale.has_beat(self, at: Int, beat: Fraction) -> Bool {
+  require 0 <= at < @segments.size
+  claim result == @covers(at, beat)
+
+  (at == 0 or not beat.is_less_than(@segments[at].beat))
+    and (at == @segments.size - 1 or beat.is_less_than(@segments[at + 1].beat))
 }
 
 fn Scale.index_at(self, beat: Fraction) -> Int { @search(:beat, beat, 0, @segments.size) }

@@ -18,6 +18,13 @@ test "a value leads back to its beat" {
   expect sample().beat_at(sample().value_at(beat)) == beat
 }
 
+test "converting from a known point gives the plain answer, wherever that point is" {
+  (beat, known) = (fraction(each(-3..24), 2), fraction(each(-1, 0, 3, 4, 9, 10, 11)))
+  (value, known_value) = (sample().value_at(beat), sample().value_at(known))
+  expect sample().value_near(beat, known, known_value) == value
+  expect sample().beat_near(value, known, known_value) == beat
+}
+
 test "a change replaces one on the same beat" {
   var scale = sample()
   scale.set_rate(fraction(4), fraction(3))

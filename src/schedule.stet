@@ -14,6 +14,28 @@ pub type Pin = beat | time
 // One point, on both scales.
 pub data Point { beat: Fraction, seconds: Fraction }
 
+// Returns the point that's at `position` on the scale of `pin`. In a run of points, pass the last
+// one as `near`, since it can be much quicker to work from that.
+pub fn Point.at(clock: Scale, pin: Pin, position: Fraction, near: read Point?) -> Point {
+  claim identical(if pin is :beat { result.beat } else { result.seconds }, position)
+  claim if near is none or (near is some(known) and clock.reads(known.beat, known.seconds)) {
+    clock.reads(result.beat, result.seconds)
+  }
+
+  match (pin, near) {
+    (:beat, none) => Point { beat: position, seconds: clock.value_at(position) }
+    (:time, none) => Point { beat: clock.beat_at(position), seconds: position }
+    (:beat, some(known)) => Point {
+      beat: position,
+      seconds: clock.value_near(position, known.beat, known.seconds),
+    }
+    (:time, some(known)) => Point {
+      beat: clock.beat_near(position, known.beat, known.seconds),
+      seconds: position,
+    }
+  }
+}
+
 // Whether this point is after a position on the scale of `pin`.
 pub fn Point.is_past(self, pin: Pin, position: Fraction) -> Bool {
   position.is_less_than(if pin is :beat { @beat } else { @seconds })
@@ -62,13 +84,23 @@ pub fn Schedule.insert_beats(edit self, start: Fraction, length: Fraction) {
   @on_beats.delay(start, length)
 }
 
-pub fn Schedule.locate(self, clock: Scale, id: EventId) -> (Pin, Point)? {
+pub fn Schedule.locate(self, clock: Scale, id: EventId, near: read Point? = none) -> (Pin, Point)? {
   if @on_beats.positions.get(id) is some(beat) {
-    return (Pin.beat, Point { beat, seconds: clock.value_at(beat) })
+    return (Pin.beat, Point.at(clock, :beat, beat, near))
   }
 
-  seconds = try @on_clock.positions.get(id)
-  (Pin.time, Point { beat: clock.beat_at(seconds), seconds })
+  (Pin.time, Point.at(clock, :time, try @on_clock.positions.get(id), near))
+}
+
+// Locates each event from the one before it.
+pub fn Schedule.locate_all(self, clock: Scale, ids: [EventId]) -> List<(Pin, Point)> {
+  var places = List<(Pin, Point)>()
+  for id in ids {
+    place = @locate(clock, id, near: places.last()?.1)
+    places.push(place else panic("the schedule lists only its own events"))
+  }
+
+  places
 }
 
 // Returns every event, in order.
@@ -135,7 +167,7 @@ fn Schedule.merge(self, clock: Scale, by_beat: [EventId], by_time: [EventId]) ->
   claim result.size == by_beat.size + by_time.size
   claim if are_in_order { @is_sorted(clock, result) }
 
-  var merged = List<EventId>(), rest = by_beat
+  var merged = List<EventId>(), rest = by_beat, last_cue: Point? = none
   for done, id in by_time {
     invariant every other: EventId {
       merged.count_of(other) + rest.count_of(other)
@@ -158,19 +190,20 @@ fn Schedule.merge(self, clock: Scale, by_beat: [EventId], by_time: [EventId]) ->
       }
     }
 
-    beat = clock.beat_at(@on_clock.position(id))
-    earlier = @on_beats.count_before(rest, beat, id)
+    cue = Point.at(clock, :time, @on_clock.position(id), near: last_cue)
+    earlier = @on_beats.count_before(rest, cue.beat, id)
     prove every i, other in rest {
       if are_in_order {
         if i < earlier { @comes_first(clock, other, id) } else { @comes_first(clock, id, other) }
       }
     } by {
-      beat_settles_order(self, clock, other, id, beat)
+      beat_settles_order(self, clock, other, id, cue.beat)
     }
 
     merged.extend(rest[..earlier])
     merged.push(id)
     rest = rest[earlier..]
+    last_cue = cue
   }
 
   merged.extend(rest)
