@@ -90,14 +90,19 @@ pub fn Track.between(self, start: Fraction, end: Fraction) -> [EventId] {
   @ids[low..high]
 }
 
-// Returns those of `events` that are on this track, in order. They mostly come in order already, so
-// few have to be shifted.
+// Returns those of `events` that are on this track, in order.
 pub fn Track.arrange(self, events: Set<EventId>) -> List<EventId> {
   claim every id: EventId {
     result.count_of(id) == Int(events.has(id) and @positions.has(id))
   }
 
   claim is_in_order(@positions, result)
+
+  // Inserting them one by one can shift each past all the others. With so many that this might cost
+  // more than a pass through the track, they're picked out of that.
+  if i128(events.size) * events.size > i128(@ids.size) * 2000 {
+    return @ids.filter(id => events.has(id))
+  }
 
   var run = List<EventId>()
   for id in events {

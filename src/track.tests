@@ -24,3 +24,10 @@ test "one of several simultaneous events can be removed" {
   track.remove(2)
   expect "{track.ids}" == "[1, 3]" and track.positions.size == 2
 }
+
+test "few events or many are put in order, and those of another track are left out" {
+  track = track_of(List.filled_by(6000, id => (id, id * 7919 % 1000)))
+  chosen = List.filled_by(each(40, 5000), n => n * 7 % 6500)
+  expected = chosen.filter(id => id < 6000).sorted_by(id => (id * 7919 % 1000, id))
+  expect track.arrange(Set.of(chosen.map(id => EventId(id)))) == expected.map(id => EventId(id))
+}
