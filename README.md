@@ -100,6 +100,16 @@ It's refused with `still_on_timeline` if the event is there now, and with `id_ne
 timeline never gave out that id. **An id doesn't say which timeline it came from.** One from another
 timeline may happen to equal one of this timeline's, and is then taken as this timeline's.
 
+## Copies
+
+**A copy is a separate timeline that starts with the same events, maps and playheads.** Ids from
+before the copy work in both, for events and for playheads. Later ones are like another timeline's.
+
+So the promises that no id repeats and no event is delivered twice don't reach across going back to
+a copy. If you undo that way, forget every id that you were given since the copy, because the next
+`add` or `start_playhead` may give it out again. Each playhead goes back too, and will deliver again
+what it has delivered since. To keep both promises, undo with `remove`, `put_back` and `move`.
+
 ## Editing during playback
 
 A playhead remembers what it has delivered, so every edit is safe while it plays. Start it at a beat

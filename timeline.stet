@@ -31,6 +31,10 @@ pub data Event<T: Owned> { id: EventId, pin: Pin, beat: Fraction, seconds: Fract
 const first_id = 1
 
 // T is whatever the caller keeps for each event, such as a note or a lighting cue.
+//
+// A copy is a separate timeline that starts with the same events, maps and playheads. Ids from
+// before the copy work in both, and later ones are like another timeline's. So after going back to
+// a copy, an id can be given again and an event can be delivered again.
 pub type Timeline<T: Owned> {
   clock: Scale,
   meters: MeterMap,

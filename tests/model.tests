@@ -402,13 +402,18 @@ fn expect_same_readings(piece: Timeline<Int>, model: Model) {
   }
 }
 
-fn compare_with_model(steps: [Step]) {
-  var piece = Timeline<Int>.new(bpm(90), bars_of(2))
-  var model = Model {
-    frames_per_tick: Map.of_pairs([(0, 2)]),
-    ticks_per_bar: Map.of_pairs([(0, 4)]),
-  }
+fn new_piece() -> Timeline<Int> { Timeline<Int>.new(bpm(90), bars_of(2)) }
 
+fn new_model() -> Model {
+  Model { frames_per_tick: Map.of_pairs([(0, 2)]), ticks_per_bar: Map.of_pairs([(0, 4)]) }
+}
+
+fn compare_with_model(steps: [Step]) {
+  var piece = new_piece(), model = new_model()
+  go_on_with_model(edit piece, edit model, steps)
+}
+
+fn go_on_with_model(edit piece: Timeline<Int>, edit model: Model, steps: [Step]) {
   for index, step in steps {
     take_step(edit piece, edit model, step, value: index)
     expect_same_events(piece, model)
@@ -461,10 +466,9 @@ fn random_transport(edit rng: random.Rng) -> Transport {
   }
 }
 
-test "several playheads agree with the model while the piece is edited" {
-  var rng = random.new(each(0..30))
+fn random_playback(edit rng: random.Rng, rounds: Int) -> List<Step> {
   var steps = List.filled_by(12, _ => Step.add(random_spot(edit rng)))
-  for round in 0..140 {
+  for round in 0..rounds {
     steps.push(
       if round < 3 {
         :start_playhead(random_spot(edit rng))
@@ -476,5 +480,21 @@ test "several playheads agree with the model while the piece is edited" {
     )
   }
 
-  compare_with_model(steps)
+  steps
+}
+
+test "several playheads agree with the model while the piece is edited" {
+  var rng = random.new(each(0..30))
+  compare_with_model(random_playback(edit rng, 140))
+}
+
+test "a copy starts out the same, and then neither timeline knows of the other's calls" {
+  var rng = random.new(each(0..10)), piece = new_piece(), model = new_model()
+  go_on_with_model(edit piece, edit model, random_playback(edit rng, 40))
+
+  var saved = copy piece, saved_model = copy model
+  for _ in 0..2 {
+    go_on_with_model(edit piece, edit model, random_playback(edit rng, 20))
+    go_on_with_model(edit saved, edit saved_model, random_playback(edit rng, 20))
+  }
 }
