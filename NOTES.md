@@ -1,10 +1,7 @@
 # Notes
 
 ## Open questions
-- **Should a late event still come if it's removed and put back behind the playhead?** Today it
-  doesn't. An event is owed only until it's delivered or removed, so one that's put back behind a
-  playhead is like one that's added there. The alternative is to deliver it late, which could sound
-  a note long after it was deleted.
+None.
 
 ## Rules that always hold
 1. A beat that I convert to a time and back is exactly the beat that I started with.
@@ -25,6 +22,11 @@
     is exactly as it was, ties included.
 12. Putting an event back leaves every other event where it was, and adding never gives an id that
     was given before.
+13. The same tempo map gives the same beats and times, with nothing rounded, whatever edits led to
+    it and whenever I ask.
+14. A copy is a separate timeline that starts with the same events, maps and playheads. Ids from
+    before the copy work in both, and later ones are like another timeline's. Rules 8 and 12 are
+    about one timeline, so they don't reach across going back to a copy.
 
 ## Other rules
 - A bar is only an address, and not a third scale to pin to. An event or a playhead that's placed at
