@@ -66,7 +66,7 @@ fn Timeline.advance(edit self, id: PlayheadId, end: Position) -> List<EventId> f
   }
 
   point = match end {
-    :seconds(time) => Point.at(@clock, :time, time, near: @playheads[id].point)
+    :seconds(time) => @playheads[id].point.moved_to(@clock, :time, time)
     else => @point_at(end)
   }
 

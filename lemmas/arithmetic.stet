@@ -43,25 +43,6 @@ pub proof fn adding_keeps_order(
   scaling_keeps_sign(gap(a, b), right)  // and the right side has that of a - b.
 }
 
-pub proof fn multiplying_keeps_order(
-  a: Fraction,
-  b: Fraction,
-  rate: Fraction,
-  x: Fraction,
-  y: Fraction,
-) {
-  about is_product(x, a, rate), is_product(y, b, rate)
-
-  require is_product(x, a, rate), is_product(y, b, rate), rate.top() > 0
-
-  claim order(x, y) == order(a, b)
-
-  prove gap(x, y) * (a.bottom() * b.bottom() * rate.bottom())
-    == gap(a, b) * (x.bottom() * y.bottom() * rate.top())
-  scaling_keeps_sign(gap(x, y), a.bottom() * b.bottom() * rate.bottom())
-  scaling_keeps_sign(gap(a, b), x.bottom() * y.bottom() * rate.top())
-}
-
 pub proof fn sum_is_past_its_start(sum: Fraction, step: Fraction, start: Fraction) {
   about is_sum(sum, step, start)
   about is_sum(sum, start, step)
@@ -80,21 +61,6 @@ pub proof fn multiplying_keeps_sign(product: Fraction, a: Fraction, rate: Fracti
 
   scaling_keeps_sign(product.top(), a.bottom() * rate.bottom())
   scaling_keeps_sign(a.top(), rate.top() * product.bottom())
-}
-
-pub proof fn equal_sum(sum: Fraction, same: Fraction, a: Fraction, b: Fraction) {
-  require is_sum(sum, a, b), order(sum, same) == 0
-  claim is_sum(same, a, b)
-
-  prove gap(sum, same) == 0
-
-  total = a.top() * b.bottom() + b.top() * a.bottom()
-  prove (same.top() * (a.bottom() * b.bottom()) - total * same.bottom()) * sum.bottom() == 0
-}
-
-pub proof fn zero_changes_nothing(zero: Fraction, a: Fraction) {
-  require zero.top() == 0
-  claim is_sum(a, zero, a), is_product(zero, zero, a)
 }
 
 pub proof fn whole_difference(difference: Fraction, a: Fraction, b: Fraction, x: Int, y: Int) {
@@ -139,7 +105,7 @@ spec fn gap(a: Fraction, b: Fraction) -> Int {
   a.top() * b.bottom() - b.top() * a.bottom()
 }
 
-proof fn scaling_keeps_sign(number: Int, factor: Int) {
+internal proof fn scaling_keeps_sign(number: Int, factor: Int) {
   require factor > 0
   claim (number * factor).sign() == number.sign()
 }

@@ -20,7 +20,7 @@ BarPosition is Shown {
 // The scale counts the bars since beat 0, so a barline is wherever it reads a whole number.
 pub type MeterMap { pub readonly bars: Scale }
   // The meter never changes in the middle of a bar.
-  claim every change in @bars.segments { is_integer(change.value) }
+  claim @bars.is_settled() and every change in @bars.segments { is_integer(change.value) }
 
 pub fn MeterMap.new(beats_per_bar: Fraction) -> MeterMap {
   require beats_per_bar.sign() > 0
@@ -104,9 +104,18 @@ pub fn MeterMap.insert_beats(edit self, barline: Fraction, length: Fraction) {
 
 // An edit moves the barlines after it, so it's made on a copy, which has to pass this check.
 fn on_barlines(take bars: Scale) -> MeterMap fails Refusal {
-  claim if succeeds { identical(result.bars, old bars) } else { fails :strands_meter_change(_) }
+  claim succeeds or fails :strands_meter_change(_)
+  claim if succeeds {
+    every beat: Fraction {
+      every value: Fraction {
+        if (old bars).reads(beat, value) { result.bars.reads(beat, value) }
+      }
+    }
+  }
 
-  bars.settle(bars.segments.size)
+  spec edited = bars
+  bars.settle()
+  proof bars.reads_alike(edited)
   for change in bars.segments {
     if not change.value.is_whole() { fail :strands_meter_change(change.beat) }
   }

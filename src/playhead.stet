@@ -125,7 +125,7 @@ pub fn Playhead.before_remove(edit self, id: EventId) {
   @overdue.swap_remove(id)
 }
 
-pub spec fn Playhead.is_on(self, clock: Scale) -> Bool { clock.reads(@point.beat, @point.seconds) }
+pub spec fn Playhead.is_on(self, clock: Scale) -> Bool { @point.is_on(clock) }
 
 // Whether the two have the same pin, and the same position on its scale.
 pub spec fn Playhead.is_with(self, other: Playhead) -> Bool {

@@ -1,12 +1,10 @@
 // A scale that runs alongside the beats, at a rate that changes from time to time. The tempo map is
 // one, in seconds per beat, and the meter map is another, in bars per beat.
 
-part lemmas/segments, lemmas/edits
+part lemmas/segments, lemmas/shifts, lemmas/edits
 
-import ../fractions {
-  Fraction, equal_sum, fraction, is_product, is_sum, order, order_follows_signs,
-  zero_changes_nothing,
-}
+import ../fractions { Fraction, fraction, is_sum, order, order_follows_signs }
+import ./lines { Reading, are_in_line, exact, plus, rank, reading }
 
 // From `beat`, where the scale reads `value`, it gains `rate` with each beat.
 pub data Segment { beat: Fraction, value: Fraction, rate: Fraction }
@@ -20,19 +18,59 @@ fn Segment.start(self, axis: Axis) -> read Fraction {
   }
 }
 
-fn Segment.gain_at(self, beat: Fraction) -> Fraction { beat.sub(@beat).mul(@rate) }
+// These two follow the line that has this rate from a point where it reads `known_value`.
 
-fn Segment.value_at(self, beat: Fraction) -> Fraction {
-  claim @reads(beat, result)
+fn value_along(
+  rate: Fraction,
+  known_beat: Fraction,
+  known_value: Fraction,
+  beat: Fraction,
+) -> Fraction {
+  claim are_in_line(reading(known_beat, known_value), reading(beat, result), rate)
 
-  @gain_at(beat).add(@value)
+  elapsed = beat.sub(known_beat)
+  gain = elapsed.mul(rate)
+  value = gain.add(known_value)
+  proof lines.sum_is_plus(value, gain, known_value)
+  proof lines.gain_keeps_line(
+    reading(known_beat, known_value),
+    reading(beat, value),
+    rate,
+    elapsed,
+    gain,
+  )
+  value
 }
+
+fn beat_along(
+  rate: Fraction,
+  known_beat: Fraction,
+  known_value: Fraction,
+  value: Fraction,
+) -> Fraction {
+  require rate.sign() > 0
+  claim are_in_line(reading(known_beat, known_value), reading(result, value), rate)
+
+  gain = value.sub(known_value)
+  elapsed = gain.div(rate)
+  beat = elapsed.add(known_beat)
+  proof lines.sum_is_plus(value, gain, known_value)
+  proof lines.gain_keeps_line(
+    reading(known_beat, known_value),
+    reading(beat, value),
+    rate,
+    elapsed,
+    gain,
+  )
+  beat
+}
+
+fn Segment.value_at(self, beat: Fraction) -> Fraction { value_along(@rate, @beat, @value, beat) }
 
 fn Segment.beat_at(self, value: Fraction) -> Fraction {
   require @rate.sign() > 0
-  claim @reads(result, value)
 
-  value.sub(@value).div(@rate).add(@beat)
+  beat_along(@rate, @beat, @value, value)
 }
 
 // The first segment starts at beat 0 and also reaches back before it. The last one never ends.
@@ -46,12 +84,25 @@ pub type Scale { pub readonly segments: List<Segment>, pub readonly settled: Int
   claim every segment in @segments { segment.rate.top() > 0 }
 
   // Each segment starts after the one before it, and from the value that that one has reached.
-  claim every i in 1..@segments.size { @segments[i - 1].leads_to(@segments[i]) }
+  claim every i in 1..@segments.size {
+    stored = @segments[i].first_reading()
+    @segments[i - 1].leads_to(if i == @settled { stored.shifted(@shift) } else { stored })
+  }
 
-  // No edit can fail the check of order in `append`.
+  // No edit can fail the checks of order in `append` and `rejoin`.
   claim every pub method {
     before Scale.append(scale, start, _) { order(scale.last_change(), start) < 0 }
   }
+  claim every pub method {
+    before Scale.rejoin(scale, tail) {
+      tail.segments.size == 0 or order(scale.last_change(), tail.segments[0].beat) < 0
+    }
+  }
+
+// Segments that were split off a scale. Their values are right only in relation to each other.
+type Tail { segments: List<Segment> }
+  claim every segment in @segments { segment.rate.top() > 0 }
+  claim every i in 1..@segments.size { @segments[i - 1].leads_to(@segments[i].first_reading()) }
 
 pub fn Scale.new(take rate: Fraction) -> Scale {
   require rate.sign() > 0
@@ -68,23 +119,39 @@ pub fn Scale.value_at(self, beat: Fraction) -> Fraction {
 
 fn Scale.value_in(self, at: Int, beat: Fraction) -> Fraction {
   require 0 <= at < @segments.size
+  claim @passes(at, reading(beat, result))
 
   segment = @segments[at]
   if at < @settled { return segment.value_at(beat) }
 
   // The segment's value is likely to be the longest term, so it's added last.
-  segment.gain_at(beat).add(@shift).add(segment.value)
+  partial = value_along(segment.rate, segment.beat, @shift, beat)
+  value = partial.add(segment.value)
+  proof shift_can_come_first(self, at, beat, partial, value)
+  value
 }
 
 pub fn Scale.beat_at(self, value: Fraction) -> Fraction {
   claim @reads(result, value)
 
-  at = @search(:value, value, 0, @settled)
-  if at < @settled - 1 or @is_settled() { return @segments[at].beat_at(value) }
+  var at = @search(:value, value, 0, @settled)
+  if at >= @settled - 1 and not @is_settled() {
+    unshifted = value.sub(@shift)
+    at = @search(:value, unshifted, at, @segments.size)
+    proof shift_keeps_sides(self, value, unshifted)
+    if at >= @settled {
+      beat = @segments[at].beat_at(unshifted)
+      proof shift_can_come_last(self, at, beat, unshifted, value)
+      proof edges_agree(self, at, reading(beat, value))
+      return beat
+    }
+  }
 
-  unshifted = value.sub(@shift)
-  later = @search(:value, unshifted, at, @segments.size)
-  @segments[later].beat_at(if later == at { value } else { unshifted })
+  beat = @segments[at].beat_at(value)
+  proof lines.order_is_rank(@segments[at].value, value)
+  proof if at + 1 < @settled { lines.order_is_rank(value, @segments[at + 1].value) }
+  proof edges_agree(self, at, reading(beat, value))
+  beat
 }
 
 // These two convert from a point where the scale is known to read `known_value`. If that's in the
@@ -101,7 +168,9 @@ pub fn Scale.value_near(
 
   at = @index_at(beat)
   if not @has_beat(at, known_beat) { return @value_in(at, beat) }
-  beat.sub(known_beat).mul(@segments[at].rate).add(known_value)
+  value = value_along(@segments[at].rate, known_beat, known_value, beat)
+  proof segment_is_straight(self, at, known_beat, known_value, beat, value)
+  value
 }
 
 pub fn Scale.beat_near(
@@ -113,8 +182,10 @@ pub fn Scale.beat_near(
   claim if @reads(known_beat, known_value) { @reads(result, value) }
 
   at = @index_at(known_beat)
-  beat = value.sub(known_value).div(@segments[at].rate).add(known_beat)
-  if @has_beat(at, beat) { beat } else { @beat_at(value) }
+  beat = beat_along(@segments[at].rate, known_beat, known_value, value)
+  if not @has_beat(at, beat) { return @beat_at(value) }
+  proof segment_is_straight(self, at, known_beat, known_value, beat, value)
+  beat
 }
 
 pub fn Scale.rate_at(self, beat: Fraction) -> Fraction { @segments[@index_at(beat)].rate }
@@ -128,10 +199,16 @@ pub fn Scale.set_rate(edit self, take beat: Fraction, take rate: Fraction) {
   // The opening rate reaches back before beat 0, so setting that one alters earlier readings too.
   claim @reads_as(old self, until: old beat, has_count_in: (old beat).top() > 0)
 
+  spec (earlier, until) = (self, beat)
   at = @index_at(beat)
+  spec kept = if order(@segments[at].beat, beat) == 0 { at } else { at + 1 }
+  proof order_follows_signs(@segments[0].beat, beat)
   later = @split_off(at + 1)
   if @segments[at].beat == beat { @segments[at].rate = rate } else { @append(beat, rate) }
   @rejoin(later)
+
+  proof shared_changes_read_alike(self, earlier, kept, until)
+  proof all_scales_start_alike(self, earlier, until)
 }
 
 // Returns false if no change is at `beat`. The opening rate isn't a change, so it always stays.
@@ -145,9 +222,12 @@ pub fn Scale.remove_change(edit self, beat: Fraction) -> Bool {
   at = @index_at(beat)
   if at == 0 or @segments[at].beat != beat { return false }
 
+  spec earlier = self
   later = @split_off(at + 1)
   _ = @split_off(at)
   @rejoin(later)
+
+  proof shared_changes_read_alike(self, earlier, at, beat)
   true
 }
 
@@ -156,53 +236,93 @@ pub fn Scale.insert_beats(edit self, beat: Fraction, length: Fraction) {
   require length.sign() >= 0
   claim @reads_as(old self, until: beat, has_count_in: true)
 
-  later = @split_off(@index_at(beat) + 1)
-  for segment in later { @append(segment.beat.add(length), segment.rate) }
-}
+  spec earlier = self
+  kept = @index_at(beat) + 1
+  later = @split_off(kept).segments
+  for i, segment in later {
+    invariant i == later.size
+      or order(@last_change(), later[i].beat) < 0
+      or (i > 0 and is_sum(@last_change(), later[i - 1].beat, length))
+    invariant @shares(earlier, kept, beat) and @segments.size == kept + i and @is_settled()
 
-// Gives each of the first `count` segments its true value.
-pub fn Scale.settle(edit self, count: Int) {
-  require count <= @segments.size
-
-  while @settled < count {
-    @segments[@settled].value = @segments[@settled - 1].value_at(@segments[@settled].beat)
-    @settled += 1
+    @append(segment.beat.add(length), segment.rate)
   }
 
-  if @is_settled() { @shift = fraction(0) }
+  proof shared_changes_read_alike(self, earlier, kept, beat)
 }
 
-// Keeps the first `count` segments, all settled. Returns the rest, whose values are right only in
-// relation to each other.
-fn Scale.split_off(edit self, count: Int) -> List<Segment> {
+// Gives every segment its true value.
+pub fn Scale.settle(edit self) {
+  claim @is_settled() and have_same_changes(@segments, old @segments)
+
+  @move_border(@segments.size)
+  @shift = fraction(0)
+}
+
+fn Scale.move_border(edit self, to: Int) {
+  require 0 < to <= @segments.size
+  claim @settled == to and have_same_changes(@segments, old @segments)
+
+  spec before = @segments
+  while @settled != to {
+    invariant have_same_changes(@segments, before)
+
+    if @settled < to { @settle_next() } else { @unsettle_last() }
+  }
+}
+
+// This works from the segment before, since adding the shift is slow if that's long.
+fn Scale.settle_next(edit self) {
+  require @settled < @segments.size
+  claim @settled == old @settled + 1 and have_same_changes(@segments, old @segments)
+
+  at = @settled
+  value = @segments[at - 1].value_at(@segments[at].beat)
+  proof true_value_leads_on(self, at, value)
+  @segments[at].value = value
+  @settled += 1
+}
+
+fn Scale.unsettle_last(edit self) {
+  require @settled > 1
+  claim @settled == old @settled - 1 and have_same_changes(@segments, old @segments)
+
+  at = @settled - 1
+  value = @segments[at].value.sub(@shift)
+  proof unshifted_value_fits(self, at, value)
+  @segments[at].value = value
+  @settled -= 1
+}
+
+// Keeps the first `count` segments, all settled, and returns the rest.
+fn Scale.split_off(edit self, count: Int) -> Tail {
   require 0 < count <= @segments.size
+  claim @is_settled() and have_same_changes(@segments, (old @segments)[..count])
+  claim have_same_changes(result.segments, (old @segments)[count..])
 
-  // The border can go back to `count` or on to the end, whichever is nearer.
-  if @segments.size - @settled < @settled - count {
-    @settle(@segments.size)
-  } else {
-    @settle(count)
-  }
-
-  if not @is_settled() {
-    for edit segment in @segments[count..@settled] { segment.value = segment.value.sub(@shift) }
-  }
-
+  // The border can go to `count` or on to the end, whichever is nearer.
+  is_end_nearer = @segments.size - @settled < @settled - count
+  @move_border(if is_end_nearer { @segments.size } else { count })
   @settled = count
   @shift = fraction(0)
-  @segments.split_off(count)
+  Tail { segments: @segments.split_off(count) }
 }
 
-// Puts back segments that were split off, to carry on from the value that the scale now reaches.
-fn Scale.rejoin(edit self, take later: List<Segment>) {
-  first = later.first() else return
-  @shift = @segments[@settled - 1].value_at(first.beat).sub(first.value)
-  @segments.append(later)
-  if @shift.sign() == 0 {
-    @settled = @segments.size
-  } else if @is_slowed_by_shift() {
-    @settle(@segments.size)
-  }
+// Puts a tail back, to carry on from the value that the scale now reaches there.
+fn Scale.rejoin(edit self, take tail: Tail) {
+  require @is_settled()
+  claim have_same_changes(@segments, old @segments + (old tail).segments)
+
+  first = tail.segments.first() else return
+  last = @segments[@settled - 1]
+  if not last.beat.is_less_than(first.beat) { panic("a tail comes after the last change") }
+  value = last.value_at(first.beat)
+  shift = value.sub(first.value)
+  proof shift_closes_gap(last, first, value, shift)
+  if shift.sign() == 0 { @settled += tail.segments.size }
+  @shift = shift
+  @segments.append(take tail.segments)
+  if @is_slowed_by_shift() { @settle() }
 }
 
 // A sum is quick unless two of its terms are long. So a long shift slows the reading of a segment
@@ -217,7 +337,9 @@ fn Scale.is_slowed_by_shift(self) -> Bool {
 fn Segment.is_dwarfed_by(self, number: Fraction) -> Bool { number.words() > 4 * @beat.words() + 4 }
 
 fn Scale.append(edit self, take beat: Fraction, take rate: Fraction) {
-  require rate.sign() > 0
+  require rate.sign() > 0, @is_settled()
+  claim @is_settled() and identical(@last_change(), old beat)
+  claim identical(@segments[..@segments.size - 1], old @segments)
 
   // A `require` would run before the call began, leaving Scale's claim about it nothing to prove.
   last = @segments[@segments.size - 1]
@@ -235,10 +357,14 @@ fn Scale.has_beat(self, at: Int, beat: Fraction) -> Bool {
     and (at == @segments.size - 1 or beat.is_less_than(@segments[at + 1].beat))
 }
 
-fn Scale.index_at(self, beat: Fraction) -> Int { @search(:beat, beat, 0, @segments.size) }
+fn Scale.index_at(self, beat: Fraction) -> Int {
+  claim @covers(result, beat)
 
-// Finds the segment that a beat or a value is in. The search is written out because a proof can't
-// rely on big arithmetic inside partition_point's closure.
+  @search(:beat, beat, 0, @segments.size)
+}
+
+// Finds the segment from `start` up to `end` that a beat or a stored value is in. The search is
+// written out because a proof can't rely on big arithmetic inside partition_point's closure.
 fn Scale.search(self, axis: Axis, point: Fraction, start: Int, end: Int) -> Int {
   require 0 <= start < end <= @segments.size
   claim start <= result < end
@@ -263,24 +389,28 @@ fn Scale.search(self, axis: Axis, point: Fraction, start: Int, end: Int) -> Int 
   low
 }
 
-// value == (beat - @beat) * @rate + @value
-spec fn Segment.reads(self, beat: Fraction, value: Fraction) -> Bool {
-  opaque
+spec fn Segment.first_reading(self) -> Reading { reading(@beat, @value) }
 
-  any elapsed: Fraction {
-    any gain: Fraction {
-      is_sum(beat, elapsed, @beat)
-        and is_product(gain, elapsed, @rate)
-        and is_sum(value, gain, @value)
-    }
+spec fn Segment.leads_to(self, next: Reading) -> Bool {
+  order(@beat, next.beat) < 0 and are_in_line(@first_reading(), next, @rate)
+}
+
+// Whether the two have the same beats and rates, whatever values they store.
+pub spec fn have_same_changes(a: [Segment], b: [Segment]) -> Bool {
+  a.size == b.size and every i in 0..a.size {
+    identical(a[i].beat, b[i].beat) and identical(a[i].rate, b[i].rate)
   }
 }
 
-spec fn Segment.leads_to(self, next: Segment) -> Bool {
-  order(@beat, next.beat) < 0 and @reads(next.beat, next.value)
-}
-
 spec fn Scale.last_change(self) -> Fraction { @segments[@segments.size - 1].beat }
+
+// What the scale truly reads where a segment starts.
+spec fn Scale.start_of(self, at: Int) -> Reading {
+  require 0 <= at < @segments.size
+
+  stored = @segments[at].first_reading()
+  if at < @settled { stored } else { stored.shifted(@shift) }
+}
 
 spec fn Scale.covers(self, at: Int, beat: Fraction) -> Bool {
   0 <= at < @segments.size
@@ -288,11 +418,16 @@ spec fn Scale.covers(self, at: Int, beat: Fraction) -> Bool {
     and (at == @segments.size - 1 or order(beat, @segments[at + 1].beat) < 0)
 }
 
+// Whether a segment would pass through `point`, if it had no ends.
+spec fn Scale.passes(self, at: Int, point: Reading) -> Bool {
+  0 <= at < @segments.size and are_in_line(@start_of(at), point, @segments[at].rate)
+}
+
 // Whether the scale reads `value` at `beat`.
 pub spec fn Scale.reads(self, beat: Fraction, value: Fraction) -> Bool {
   opaque
 
-  any at in 0..@segments.size { @covers(at, beat) and @segments[at].reads(beat, value) }
+  any at in 0..@segments.size { @covers(at, beat) and @passes(at, reading(beat, value)) }
 }
 
 // Whether the scale reads what `earlier` did, at every beat up to and including `until`. Those

@@ -14,27 +14,19 @@ pub type Pin = beat | time
 // One point, on both scales.
 pub data Point { beat: Fraction, seconds: Fraction }
 
-// Returns the point that's at `position` on the scale of `pin`. In a run of points, pass the last
-// one as `near`, since it can be much quicker to work from that.
-pub fn Point.at(clock: Scale, pin: Pin, position: Fraction, near: read Point?) -> Point {
+// Returns the point that's at `position` on the scale of `pin`. It's worked out from this one,
+// which can be much quicker than a plain conversion if the two are near.
+pub fn Point.moved_to(self, clock: Scale, pin: Pin, position: Fraction) -> Point {
   claim identical(if pin is :beat { result.beat } else { result.seconds }, position)
-  claim if near is none or (near is some(known) and clock.reads(known.beat, known.seconds)) {
-    clock.reads(result.beat, result.seconds)
-  }
+  claim if @is_on(clock) { result.is_on(clock) }
 
-  match (pin, near) {
-    (:beat, none) => Point { beat: position, seconds: clock.value_at(position) }
-    (:time, none) => Point { beat: clock.beat_at(position), seconds: position }
-    (:beat, some(known)) => Point {
-      beat: position,
-      seconds: clock.value_near(position, known.beat, known.seconds),
-    }
-    (:time, some(known)) => Point {
-      beat: clock.beat_near(position, known.beat, known.seconds),
-      seconds: position,
-    }
+  match pin {
+    :beat => Point { beat: position, seconds: clock.value_near(position, @beat, @seconds) }
+    :time => Point { beat: clock.beat_near(position, @beat, @seconds), seconds: position }
   }
 }
+
+pub spec fn Point.is_on(self, clock: Scale) -> Bool { clock.reads(@beat, @seconds) }
 
 // Whether this point is after a position on the scale of `pin`.
 pub fn Point.is_past(self, pin: Pin, position: Fraction) -> Bool {
@@ -84,23 +76,44 @@ pub fn Schedule.insert_beats(edit self, start: Fraction, length: Fraction) {
   @on_beats.delay(start, length)
 }
 
-pub fn Schedule.locate(self, clock: Scale, id: EventId, near: read Point? = none) -> (Pin, Point)? {
+pub fn Schedule.locate(self, clock: Scale, id: EventId) -> (Pin, Point)? {
   if @on_beats.positions.get(id) is some(beat) {
-    return (Pin.beat, Point.at(clock, :beat, beat, near))
+    return (Pin.beat, Point { beat, seconds: clock.value_at(beat) })
   }
 
-  (Pin.time, Point.at(clock, :time, try @on_clock.positions.get(id), near))
+  seconds = try @on_clock.positions.get(id)
+  (Pin.time, Point { beat: clock.beat_at(seconds), seconds })
 }
 
 // Locates each event from the one before it.
 pub fn Schedule.locate_all(self, clock: Scale, ids: [EventId]) -> List<(Pin, Point)> {
+  claim result.size == ids.size
+  claim every i, place in result { @falls_at(clock, ids[i], place.1.seconds) }
+
   var places = List<(Pin, Point)>()
-  for id in ids {
-    place = @locate(clock, id, near: places.last()?.1)
+  for done, id in ids {
+    invariant places.size == done and every i, place in places {
+      @falls_at(clock, ids[i], place.1.seconds) and place.1.is_on(clock)
+    }
+
+    place = if places.last() is some((_, near)) {
+      @locate_from(clock, id, near)
+    } else {
+      @locate(clock, id)
+    }
+
     places.push(place else panic("the schedule lists only its own events"))
   }
 
   places
+}
+
+fn Schedule.locate_from(self, clock: Scale, id: EventId, near: Point) -> (Pin, Point)? {
+  if @on_beats.positions.get(id) is some(beat) {
+    return (Pin.beat, near.moved_to(clock, :beat, beat))
+  }
+
+  (Pin.time, near.moved_to(clock, :time, try @on_clock.positions.get(id)))
 }
 
 // Returns every event, in order.
@@ -190,7 +203,15 @@ fn Schedule.merge(self, clock: Scale, by_beat: [EventId], by_time: [EventId]) ->
       }
     }
 
-    cue = Point.at(clock, :time, @on_clock.position(id), near: last_cue)
+    invariant if last_cue is some(near) { near.is_on(clock) }
+
+    seconds = @on_clock.position(id)
+    cue = if last_cue is some(near) {
+      near.moved_to(clock, :time, seconds)
+    } else {
+      Point { beat: clock.beat_at(seconds), seconds }
+    }
+
     earlier = @on_beats.count_before(rest, cue.beat, id)
     prove every i, other in rest {
       if are_in_order {

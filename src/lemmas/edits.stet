@@ -1,16 +1,50 @@
-// Why an edit to a scale leaves its earlier readings alone.
+// Why a scale's readings depend only on its changes, and so why an edit leaves the earlier ones
+// alone.
 
 part of scale
 
-// Whether the first `count` segments are those of `earlier`, and no other starts before `until`.
+// Whether the first `count` segments have the beats and rates of those in `other`.
+pub spec fn Scale.starts_like(self, other: Scale, count: Int) -> Bool {
+  0 <= count <= min(@segments.size, other.segments.size) and every i in 0..count {
+    order(@segments[i].beat, other.segments[i].beat) == 0
+      and order(@segments[i].rate, other.segments[i].rate) == 0
+  }
+}
+
+// Whether it starts like `earlier`, and no other segment starts before `until`.
 spec fn Scale.shares(self, earlier: Scale, count: Int, until: Fraction) -> Bool {
-  0 <= count <= min(@segments.size, earlier.segments.size)
-    and (every i in 0..count { identical(@segments[i], earlier.segments[i]) })
+  @starts_like(earlier, count)
     and (count == @segments.size or order(until, @segments[count].beat) <= 0)
     and (count == earlier.segments.size or order(until, earlier.segments[count].beat) <= 0)
 }
 
-proof fn shared_segments_read_alike(scale: Scale, earlier: Scale, count: Int, until: Fraction) {
+proof fn shared_segment_passes_alike(
+  scale: Scale,
+  other: Scale,
+  count: Int,
+  at: Int,
+  point: Reading,
+) {
+  require scale.starts_like(other, count), 0 <= at < count, other.passes(at, point)
+  decreases at
+
+  claim scale.passes(at, point)
+
+  (start, other_start) = (scale.start_of(at), other.start_of(at))
+  if at == 0 {
+    lines.order_is_rank(scale.segments[0].value, other.segments[0].value)
+    order_follows_signs(scale.segments[0].value, other.segments[0].value)
+  } else {
+    passes_its_ends(other, at - 1)
+    shared_segment_passes_alike(scale, other, count, at - 1, other_start)
+    edges_agree(scale, at - 1, other_start)
+  }
+
+  line_takes_same_reading(point, other_start, start, other.segments[at].rate)
+  lines.equal_rate_keeps_line(start, point, other.segments[at].rate, scale.segments[at].rate)
+}
+
+proof fn shared_changes_read_alike(scale: Scale, earlier: Scale, count: Int, until: Fraction) {
   require scale.shares(earlier, count, until)
   claim if count > 0 { scale.reads_as(earlier, until, has_count_in: true) }
 
@@ -19,61 +53,63 @@ proof fn shared_segments_read_alike(scale: Scale, earlier: Scale, count: Int, un
       every at in 0..earlier.segments.size {
         if count > 0
             and earlier.covers(at, beat)
-            and earlier.segments[at].reads(beat, value)
+            and earlier.passes(at, reading(beat, value))
             and order(beat, until) <= 0 {
           scale.reads(beat, value)
         }
       }
     }
   } by {
-    // The last shared segment may now end elsewhere, and `until` may be right on its end.
-    if at >= count - 1 {
-      if at > count { starts_ascend(earlier, count + 1, at) }
+    point = reading(beat, value)
+    if at < count - 1 {
+      shared_segment_passes_alike(scale, earlier, count, at, point)
+      prove scale.covers(at, beat)
+    } else {
+      // The last shared segment may now end elsewhere, and `until` may be right on its end.
+      if at > count {
+        passes_its_ends(earlier, count)
+        starts_ascend(earlier, count + 1, at)
+      }
 
-      if at == count { neighbors_meet(earlier, count, beat, value) }
-      prove scale.segments[count - 1].reads(beat, value)
+      if at == count { neighbors_meet(earlier, count, point) }
+      shared_segment_passes_alike(scale, earlier, count, count - 1, point)
       if not scale.covers(count - 1, beat) {
-        neighbors_meet(scale, count, beat, value)
+        neighbors_meet(scale, count, point)
         prove scale.covers(count, beat)
       }
     }
   }
 }
 
-// Where a segment starts, it reads the same as the one before it.
-proof fn neighbors_meet(scale: Scale, at: Int, beat: Fraction, value: Fraction) {
-  require 0 < at < scale.segments.size, order(beat, scale.segments[at].beat) == 0
-  claim scale.segments[at - 1].reads(beat, value) == scale.segments[at].reads(beat, value)
-
-  (previous, next) = (scale.segments[at - 1], scale.segments[at])
-  prove previous.leads_to(next)
-  reads_its_start(next, scale.segments[0].beat)
-  if previous.reads(beat, value) or next.reads(beat, value) {
-    prove order(next.value, value) == 0
-    reads_equal_fractions(previous, next.beat, next.value, beat, value)
-    reads_equal_fractions(next, next.beat, next.value, beat, value)
+// However two scales came to have the same changes, they read the same.
+pub proof fn Scale.reads_alike(self, other: Scale) {
+  require @segments.size == other.segments.size, @starts_like(other, @segments.size)
+  claim every beat: Fraction {
+    every value: Fraction {
+      if other.reads(beat, value) { @reads(beat, value) }
+    }
+  } by {
+    shared_changes_read_alike(self, other, @segments.size, beat)
   }
 }
 
-// A proof doesn't know that fractions are in lowest terms, so equal ones may not be identical.
-proof fn reads_equal_fractions(
-  segment: Segment,
-  a: Fraction,
-  x: Fraction,
-  b: Fraction,
-  y: Fraction,
-) {
-  require segment.reads(a, x), order(a, b) == 0, order(x, y) == 0
-  claim segment.reads(b, y)
+// Where a segment starts, it reads the same as the one before it.
+proof fn neighbors_meet(scale: Scale, at: Int, point: Reading) {
+  require 0 < at < scale.segments.size, order(point.beat, scale.segments[at].beat) == 0
+  claim scale.passes(at - 1, point) == scale.passes(at, point)
 
-  prove every elapsed: Fraction {
-    if is_sum(a, elapsed, segment.beat) { is_sum(b, elapsed, segment.beat) }
-  } by {
-    equal_sum(a, b, elapsed, segment.beat)
-  }
-
-  prove every gain: Fraction {
-    if is_sum(x, gain, segment.value) { is_sum(y, gain, segment.value) }
+  passes_its_ends(scale, at - 1)
+  passes_its_ends(scale, at)
+  if scale.passes(at - 1, point) { edges_agree(scale, at - 1, point) }
+  if scale.passes(at, point) { edges_agree(scale, at, point) }
+  if scale.start_of(at).is_same(point) {
+    line_takes_same_reading(
+      scale.start_of(at - 1),
+      scale.start_of(at),
+      point,
+      scale.segments[at - 1].rate,
+    )
+    lines.same_readings_are_in_line(scale.start_of(at), point, scale.segments[at].rate)
   }
 }
 
@@ -81,7 +117,6 @@ proof fn reads_equal_fractions(
 proof fn all_scales_start_alike(scale: Scale, earlier: Scale, until: Fraction) {
   claim if until.top() == 0 { scale.reads_as(earlier, until, has_count_in: false) }
 
-  first = scale.segments[0]
   prove every beat: Fraction {
     every value: Fraction {
       if until.top() == 0
@@ -94,8 +129,7 @@ proof fn all_scales_start_alike(scale: Scale, earlier: Scale, until: Fraction) {
   } by {
     order_follows_signs(until, beat)
     earlier.keeps_sign(beat, value)
-    reads_equal_fractions(first, first.beat, first.value, beat, value)
-    prove scale.covers(0, beat)
+    reads_zero_at_zero(scale, beat, value)
   }
 }
 
@@ -104,15 +138,21 @@ pub proof fn Scale.keeps_sign(self, beat: Fraction, value: Fraction) {
   claim beat.top().sign() == value.top().sign()
 
   first = @segments[0]
-  reads_its_start(first, first.beat)
+  reads_zero_at_zero(self, first.beat, first.value)
   @keeps_order(beat, value, first.beat, first.value)
   order_follows_signs(first.beat, beat)
   order_follows_signs(first.value, value)
 }
 
-proof fn reads_its_start(segment: Segment, zero: Fraction) {
-  require zero.top() == 0
-  claim segment.reads(segment.beat, segment.value)
+proof fn reads_zero_at_zero(scale: Scale, beat: Fraction, value: Fraction) {
+  require beat.top() == 0, value.top() == 0
+  claim scale.reads(beat, value)
 
-  zero_changes_nothing(zero, segment.beat)
+  first = scale.segments[0]
+  order_follows_signs(first.beat, beat)
+  order_follows_signs(first.value, value)
+  lines.order_is_rank(first.value, value)
+  lines.same_readings_are_in_line(first.first_reading(), reading(beat, value), first.rate)
+  passes_its_ends(scale, 0)
+  prove scale.covers(0, beat)
 }

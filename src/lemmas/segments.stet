@@ -9,62 +9,122 @@ pub proof fn Scale.keeps_order(self, a: Fraction, x: Fraction, b: Fraction, y: F
 
   claim order(a, b) == order(x, y)
 
+  (p, q) = (reading(a, x), reading(b, y))
+  lines.order_is_rank(x, y)
   prove every i in 0..@segments.size {
     every j in 0..@segments.size {
-      if @covers(i, a) and @segments[i].reads(a, x) and @covers(j, b) and @segments[j].reads(b, y) {
+      if @covers(i, a) and @passes(i, p) and @covers(j, b) and @passes(j, q) {
         order(a, b) == order(x, y)
       }
     }
   } by {
-    if i < j { later_segment_reads_more(self, i, a, x, j, b, y) }
-    if j < i { later_segment_reads_more(self, j, b, y, i, a, x) }
+    if i < j { later_segment_reads_more(self, i, p, j, q) }
+    if j < i { later_segment_reads_more(self, j, q, i, p) }
+    if i == j { segment_keeps_order(self, i, p, q) }
   }
 }
 
-proof fn start_agrees(segment: Segment, beat: Fraction, value: Fraction) {
-  require segment.rate.top() > 0, segment.reads(beat, value)
-  claim order(beat, segment.beat) == order(value, segment.value)
+proof fn segment_keeps_order(scale: Scale, at: Int, p: Reading, q: Reading) {
+  require scale.passes(at, p), scale.passes(at, q)
+  claim order(p.beat, q.beat) == rank(p.value, q.value)
+
+  lines.line_is_transitive(p, scale.start_of(at), q, scale.segments[at].rate)
+  lines.line_keeps_order(p, q, scale.segments[at].rate)
+}
+
+// A segment passes through its own start, and that of the next one.
+proof fn passes_its_ends(scale: Scale, at: Int) {
+  require 0 <= at < scale.segments.size
+  claim scale.passes(at, scale.start_of(at))
+  claim if at + 1 < scale.segments.size {
+    scale.passes(at, scale.start_of(at + 1))
+      and order(scale.segments[at].beat, scale.segments[at + 1].beat) < 0
+  }
+
+  segment = scale.segments[at]
+  lines.same_readings_are_in_line(scale.start_of(at), scale.start_of(at), segment.rate)
+  if scale.segments.get(at + 1) is some(next) {
+    lines.shifting_keeps_line(
+      segment.first_reading(),
+      next.first_reading(),
+      segment.rate,
+      scale.shift,
+    )
+  }
 }
 
 // A beat and its value are on the same side of each end of their segment.
-proof fn edges_agree(scale: Scale, at: Int, beat: Fraction, value: Fraction) {
-  require 0 <= at < scale.segments.size, scale.segments[at].reads(beat, value)
-  claim order(beat, scale.segments[at].beat) == order(value, scale.segments[at].value)
+proof fn edges_agree(scale: Scale, at: Int, point: Reading) {
+  require scale.passes(at, point)
+  claim order(point.beat, scale.segments[at].beat) == rank(point.value, scale.start_of(at).value)
   claim if scale.segments.get(at + 1) is some(next) {
-    order(beat, next.beat) == order(value, next.value)
+    order(point.beat, next.beat) == rank(point.value, scale.start_of(at + 1).value)
   }
 
-  if scale.segments.get(at + 1) is some(next) { prove scale.segments[at].leads_to(next) }
+  passes_its_ends(scale, at)
+  segment_keeps_order(scale, at, point, scale.start_of(at))
+  if at + 1 < scale.segments.size {
+    segment_keeps_order(scale, at, point, scale.start_of(at + 1))
+  }
 }
 
 proof fn starts_ascend(scale: Scale, i: Int, j: Int) {
   require 0 <= i <= j < scale.segments.size
   decreases j
   claim order(scale.segments[i].beat, scale.segments[j].beat) <= 0
-  claim order(scale.segments[i].value, scale.segments[j].value) <= 0
+  claim rank(scale.start_of(i).value, scale.start_of(j).value) <= 0
 
   if i < j {
     starts_ascend(scale, i, j - 1)
-    start_agrees(scale.segments[j - 1], scale.segments[j].beat, scale.segments[j].value)
+    passes_its_ends(scale, j - 1)
+    edges_agree(scale, j - 1, scale.start_of(j))
   }
 }
 
-proof fn later_segment_reads_more(
-  scale: Scale,
-  i: Int,
-  a: Fraction,
-  x: Fraction,
-  j: Int,
-  b: Fraction,
-  y: Fraction,
-) {
-  require i < j, scale.covers(i, a), scale.covers(j, b)
-  require scale.segments[i].reads(a, x), scale.segments[j].reads(b, y)
-  claim order(a, b) < 0 and order(x, y) < 0
+proof fn later_segment_reads_more(scale: Scale, i: Int, p: Reading, j: Int, q: Reading) {
+  require i < j, scale.covers(i, p.beat), scale.covers(j, q.beat)
+  require scale.passes(i, p), scale.passes(j, q)
+  claim order(p.beat, q.beat) < 0 and rank(p.value, q.value) < 0
 
-  // x is below the end of segment i, which is no higher than the start of segment j, and y isn't
+  // p is below the end of segment i, which is no higher than the start of segment j, and q isn't
   // below that.
-  edges_agree(scale, j, b, y)
-  edges_agree(scale, i, a, x)
+  edges_agree(scale, j, q)
+  edges_agree(scale, i, p)
   starts_ascend(scale, i + 1, j)
+}
+
+// A point that's in line with a reading in its own segment is a reading too.
+proof fn segment_is_straight(
+  scale: Scale,
+  at: Int,
+  known_beat: Fraction,
+  known_value: Fraction,
+  beat: Fraction,
+  value: Fraction,
+) {
+  require scale.covers(at, known_beat), scale.covers(at, beat)
+  require are_in_line(
+    reading(known_beat, known_value),
+    reading(beat, value),
+    scale.segments[at].rate,
+  )
+
+  claim if scale.reads(known_beat, known_value) { scale.reads(beat, value) }
+
+  known = reading(known_beat, known_value)
+  prove every other in 0..scale.segments.size {
+    if scale.covers(other, known_beat) { other == at }
+  } by {
+    if other < at { starts_ascend(scale, other + 1, at) }
+    if at < other { starts_ascend(scale, at + 1, other) }
+  }
+
+  if scale.reads(known_beat, known_value) {
+    lines.line_is_transitive(
+      scale.start_of(at),
+      known,
+      reading(beat, value),
+      scale.segments[at].rate,
+    )
+  }
 }
