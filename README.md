@@ -196,6 +196,8 @@ of them again, unless you write a claim that relies on one.
 
 - Converting a beat to a time and back returns it exactly, as does the reverse, and a later beat
   always has a later time.
+- Two timelines that list the same tempo changes give the same time for each beat and the same beat
+  for each time, whatever edits led to them.
 - Setting or removing a tempo never alters a beat-pinned event's beat or a time-pinned event's time.
 - Setting or removing a meter alters no event's beat or time.
 - A meter change in the middle of a bar is refused, and every meter change is always on a barline.

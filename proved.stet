@@ -265,6 +265,23 @@ fn listing(piece: Timeline<Text>) -> List<EventId> {
   piece.events().map(event => event.id)
 }
 
+// Beats and times depend on the tempo map alone, and not on the edits that led to it.
+pub fn same_tempos_convert_alike(
+  piece: Timeline<Text>,
+  other: Timeline<Text>,
+  beat: Fraction,
+  time: Fraction,
+) -> Bool {
+  claim succeeds and result
+
+  (tempos, other_tempos) = (piece.tempo_changes(), other.tempo_changes())
+  if tempos != other_tempos { return true }
+  proof piece.same_tempos_read_alike(other, tempos, other_tempos)
+
+  piece.seconds_at(:beat(beat)) == other.seconds_at(:beat(beat))
+    and piece.beat_at(:seconds(time)) == other.beat_at(:seconds(time))
+}
+
 // Removing an event and putting it straight back is never refused. The listing then has the same
 // ids in the same order, and every event has the pin, beat, time and value that it had.
 pub fn put_back_undoes_remove(

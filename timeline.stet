@@ -3,7 +3,7 @@
 
 pub module
 
-part units, playheads, lemmas/owing, lemmas/playback, lemmas/undoing
+part units, playheads, lemmas/owing, lemmas/playback, lemmas/tempos, lemmas/undoing
 
 import ./fractions { fraction, is_integer, is_sum, order }
 import ./src/all_playheads { Playheads, are_on, are_with, carry_on, fit, have_made_room, stay }
@@ -338,10 +338,19 @@ pub fn Timeline.tempo_at(self, at: Position) -> Tempo fails Refusal {
 
 // Returns the opening tempo, and then each change in order.
 pub fn Timeline.tempo_changes(self) -> List<TempoChange> {
+  claim @has_tempos(result)
+
   @clock.segments.map(change => TempoChange {
     beat: change.beat,
     tempo: Tempo { seconds_per_beat: change.rate },
   })
+}
+
+internal spec fn Timeline.has_tempos(self, changes: [TempoChange]) -> Bool {
+  changes.size == @clock.segments.size and every i, segment in @clock.segments {
+    identical(changes[i].beat, segment.beat)
+      and identical(changes[i].tempo.seconds_per_beat, segment.rate)
+  }
 }
 
 // The bars. A meter edit moves barlines, and never an event or a tempo change.
