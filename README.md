@@ -69,6 +69,40 @@ costs that much. Adding or removing an event shifts the later ones in a list, so
 piece in order: 100,000 events in reverse took a second, and 400,000 took 16. Putting an event back
 costs what adding it does.
 
+## Long tempo maps
+
+Exact times get longer with each different tempo before them, and arithmetic on them gets slower.
+These costs are on top of an edit's report, and are for 5,000 tempos in thousandths of a bpm.
+
+**A tempo edit costs in proportion to the number of changes between it and the last one.** So you
+can work through a map in either direction, or stay in one place.
+
+| Editing | Each edit took |
+|-|-|
+| At the end of the map, as in loading it | 0.01 ms |
+| In one place, as with a slider | 0.1 ms |
+| In order, forward or backward | 1 ms on average. Every few dozen edits, one takes up to 50. |
+| **In no order, or by turns in two distant places** | 15 to 20 ms on average, and up to 50 |
+| **By time or at a playhead, ahead of many fine tempos on simple beats** | Up to 50 ms, in any order |
+| **`insert_bars`** | Up to 50 ms, in any order |
+
+The last three are still slow, since each edit works through much of the map. Sort scattered edits
+by beat before you make them, and in a map like this one, put them on simple beats too. Live takes
+over earlier takes are quick: seven takes of four minutes, with two changes a second, needed 2 s in
+all.
+
+A conversion in that map took 5 to 20 microseconds, also straight after an edit. In the middle of a
+long run of edits, one in the part that's still to come can take two or three times as long.
+
+**Beats can get long too.** If you set tempos at a playhead's own beat, and they're in MIDI's
+microseconds, each change falls on a longer fraction than the last. A later edit then leaves the
+changes after it with long times as well. With an hour of those tempos and an edit halfway through,
+a conversion in the second half took 2 ms. A listing or a playhead pays that about once for each
+tempo, so listing 28,800 notes took 5 to 7 s, and playing for 10 s took 0.3. Each window pays it
+afresh, as does each `step_to` a beat or a bar, and it grows with the square of the number of
+tempos. To stay clear of it, round live tempos to thousandths of a bpm, or set each on a simple beat,
+such as the next 1/960.
+
 ## Undoing a delete
 
 `put_back` brings back the same event, with its old id and its old turn among simultaneous events.
@@ -165,7 +199,8 @@ One more at 60 bpm
 In the piece with 110,000 events, a short step took 6 to 18 microseconds on average, with or without
 edits between the steps. A playhead keeps the id of each event that it has delivered until it jumps,
 even if the event is removed, and the rare step that has to grow that set took under a millisecond.
-A step that delivered 100,000 late events took 0.2 seconds.
+A step that delivered 100,000 late events took 0.2 seconds, and one with 400,000 took 0.6, in
+whatever order they became late.
 
 ### With plain windows
 
@@ -190,7 +225,8 @@ Set them before playback starts, or once the edge has reached beat 0.
 
 These hold for every call that returns. They're proved for timelines whose values are Text.
 proved.stet states most of them in terms of the calls that you'd make. Your own release proves none
-of them again, unless you write a claim that relies on one.
+of them again, unless you write a claim that relies on one. The promises about ids and deliveries
+follow one timeline, and don't reach across going back to a copy.
 
 **Tempos and bars**
 
@@ -277,5 +313,7 @@ listing or a report is there. The proofs rely on these checks, which would panic
 - Which refusal `put_back` gives, that it refuses every id that wasn't given out, and that it
   accepts a valid bar.
 - That fractions are in lowest terms.
+- That a copy starts out the same as its original, and that neither then affects the other.
+- How long edits, conversions, listings and steps take (the programs in speed/).
 - Playback with many safe edits between its windows, such as putting back an event that an earlier
   window delivered, and that each kind of unsafe edit can do harm (proved.tests).
