@@ -74,8 +74,8 @@ costs what adding it does.
 Exact times get longer with each different tempo before them, and arithmetic on them gets slower.
 These costs are on top of an edit's report, and are for 5,000 tempos in thousandths of a bpm.
 
-**A tempo edit costs in proportion to the number of changes between it and the last one.** So you
-can work through a map in either direction, or stay in one place.
+**Most of a tempo edit's cost is for the changes between it and the edit before it.** So you can
+work through a map in either direction, or stay in one place.
 
 | Editing | Each edit took |
 |-|-|
@@ -100,8 +100,8 @@ changes after it with long times as well. With an hour of those tempos and an ed
 a conversion in the second half took 2 ms. A listing or a playhead pays that about once for each
 tempo, so listing 28,800 notes took 5 to 7 s, and playing for 10 s took 0.3. Each window pays it
 afresh, as does each `step_to` a beat or a bar, and it grows with the square of the number of
-tempos. To stay clear of it, round live tempos to thousandths of a bpm, or set each on a simple beat,
-such as the next 1/960.
+tempos. To stay clear of it, round live tempos to thousandths of a bpm, or set each on a simple
+beat, such as the next 1/960. Either way, that listing took under 0.1 s.
 
 ## Undoing a delete
 

@@ -92,10 +92,6 @@ proof fn rounding_bounds_ratio(top: Int, bottom: Int, a: Int, b: Int, unit: Int)
   require a * unit <= top < (a + 1) * unit, b * unit <= bottom < (b + 1) * unit
 
   claim b > 0, a * bottom <= top * (b + 1), top * b <= (a + 1) * bottom
-
-  prove a >= 0 and b > 0
-  prove a * bottom <= a * (b + 1) * unit <= top * (b + 1)
-  prove top * b <= (a + 1) * unit * b <= (a + 1) * bottom
 }
 
 // The numerator of a - b.
@@ -105,7 +101,7 @@ spec fn gap(a: Fraction, b: Fraction) -> Int {
   a.top() * b.bottom() - b.top() * a.bottom()
 }
 
-internal proof fn scaling_keeps_sign(number: Int, factor: Int) {
+proof fn scaling_keeps_sign(number: Int, factor: Int) {
   require factor > 0
   claim (number * factor).sign() == number.sign()
 }

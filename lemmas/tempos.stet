@@ -15,7 +15,5 @@ internal proof fn Timeline.same_tempos_read_alike(
     }
   }
 
-  prove every i in 0..tempos.size { tempos[i] == other_tempos[i] }
-
   @clock.reads_alike(other.clock)
 }

@@ -5,7 +5,7 @@
 
 part lemmas/ratios
 
-import ../fractions { Fraction, is_product, is_sum, order, scaling_keeps_sign }
+import ../fractions { Fraction, is_product, is_sum, order }
 
 // A scale's value at one beat.
 pub spec data Reading { beat: Fraction, value: Ratio }
@@ -35,7 +35,6 @@ pub proof fn same_readings_are_in_line(a: Reading, b: Reading, rate: Fraction) {
   require a.is_same(b)
   claim are_in_line(a, b, rate)
 
-  order_is_rank(a.beat, b.beat)
   products_agree(exact(a.beat), exact(b.beat), exact(rate), exact(rate))
   sums_agree(a.value, b.value, b.scaled_beat(rate), a.scaled_beat(rate))
 }
@@ -53,7 +52,6 @@ pub proof fn line_is_transitive(a: Reading, b: Reading, c: Reading, rate: Fracti
   adding_keeps_rank(plus(a.value, y), plus(b.value, x), z)
   adding_keeps_rank(plus(b.value, z), plus(c.value, y), x)
   terms_swap(a.value, y, z)
-  terms_swap(b.value, x, z)
   terms_swap(c.value, y, x)
   adding_keeps_rank(plus(a.value, z), plus(c.value, x), y)
 }
@@ -73,6 +71,8 @@ pub proof fn shifting_keeps_line(a: Reading, b: Reading, rate: Fraction, shift: 
   claim are_in_line(a.shifted(shift), b.shifted(shift), rate) == are_in_line(a, b, rate)
 
   (x, y) = (a.scaled_beat(rate), b.scaled_beat(rate))
+
+  // The shift can be moved to the end of each side, where it cancels.
   terms_swap(a.value, exact(shift), y)
   terms_swap(b.value, exact(shift), x)
   adding_keeps_rank(plus(a.value, y), plus(b.value, x), exact(shift))
@@ -82,7 +82,6 @@ pub proof fn equal_rate_keeps_line(a: Reading, b: Reading, rate: Fraction, same:
   require are_in_line(a, b, rate), order(rate, same) == 0
   claim are_in_line(a, b, same)
 
-  order_is_rank(rate, same)
   products_agree(exact(a.beat), exact(a.beat), exact(rate), exact(same))
   products_agree(exact(b.beat), exact(b.beat), exact(rate), exact(same))
   sums_agree(a.value, a.value, b.scaled_beat(rate), b.scaled_beat(same))
@@ -108,7 +107,6 @@ pub proof fn gain_keeps_line(
   products_agree(exact(b.beat), plus(exact(elapsed), exact(a.beat)), exact(rate), exact(rate))
   times_distributes(exact(elapsed), exact(a.beat), exact(rate))
   adding_keeps_rank(exact(gain), times(exact(elapsed), exact(rate)), x)
-  prove rank(y, plus(exact(gain), x)) == 0
 
   adding_keeps_rank(y, plus(exact(gain), x), a.value)
   terms_swap(exact(gain), x, a.value)

@@ -31,7 +31,6 @@ fn value_along(
   elapsed = beat.sub(known_beat)
   gain = elapsed.mul(rate)
   value = gain.add(known_value)
-  proof lines.sum_is_plus(value, gain, known_value)
   proof lines.gain_keeps_line(
     reading(known_beat, known_value),
     reading(beat, value),
@@ -263,9 +262,8 @@ fn Scale.move_border(edit self, to: Int) {
   require 0 < to <= @segments.size
   claim @settled == to and have_same_changes(@segments, old @segments)
 
-  spec before = @segments
   while @settled != to {
-    invariant have_same_changes(@segments, before)
+    decreases (@settled - to).abs()
 
     if @settled < to { @settle_next() } else { @unsettle_last() }
   }

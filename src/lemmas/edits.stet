@@ -31,10 +31,7 @@ proof fn shared_segment_passes_alike(
   claim scale.passes(at, point)
 
   (start, other_start) = (scale.start_of(at), other.start_of(at))
-  if at == 0 {
-    lines.order_is_rank(scale.segments[0].value, other.segments[0].value)
-    order_follows_signs(scale.segments[0].value, other.segments[0].value)
-  } else {
+  if at > 0 {
     passes_its_ends(other, at - 1)
     shared_segment_passes_alike(scale, other, count, at - 1, other_start)
     edges_agree(scale, at - 1, other_start)
@@ -63,7 +60,6 @@ proof fn shared_changes_read_alike(scale: Scale, earlier: Scale, count: Int, unt
     point = reading(beat, value)
     if at < count - 1 {
       shared_segment_passes_alike(scale, earlier, count, at, point)
-      prove scale.covers(at, beat)
     } else {
       // The last shared segment may now end elsewhere, and `until` may be right on its end.
       if at > count {
@@ -109,7 +105,6 @@ proof fn neighbors_meet(scale: Scale, at: Int, point: Reading) {
       point,
       scale.segments[at - 1].rate,
     )
-    lines.same_readings_are_in_line(scale.start_of(at), point, scale.segments[at].rate)
   }
 }
 
@@ -127,7 +122,6 @@ proof fn all_scales_start_alike(scale: Scale, earlier: Scale, until: Fraction) {
       }
     }
   } by {
-    order_follows_signs(until, beat)
     earlier.keeps_sign(beat, value)
     reads_zero_at_zero(scale, beat, value)
   }
@@ -149,10 +143,6 @@ proof fn reads_zero_at_zero(scale: Scale, beat: Fraction, value: Fraction) {
   claim scale.reads(beat, value)
 
   first = scale.segments[0]
-  order_follows_signs(first.beat, beat)
-  order_follows_signs(first.value, value)
-  lines.order_is_rank(first.value, value)
   lines.same_readings_are_in_line(first.first_reading(), reading(beat, value), first.rate)
   passes_its_ends(scale, 0)
-  prove scale.covers(0, beat)
 }

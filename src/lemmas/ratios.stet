@@ -40,9 +40,6 @@ pub proof fn rank_is_transitive(a: Ratio, b: Ratio, c: Ratio) {
   claim if rank(a, b) <= 0 and rank(b, c) <= 0 { rank(a, c) == min(rank(a, b), rank(b, c)) }
 
   prove gap(a, c) * b.bottom == gap(a, b) * c.bottom + gap(b, c) * a.bottom
-  scaling_keeps_sign(gap(a, c), b.bottom)
-  scaling_keeps_sign(gap(a, b), c.bottom)
-  scaling_keeps_sign(gap(b, c), a.bottom)
 }
 
 pub proof fn plus_commutes(a: Ratio, b: Ratio) {
@@ -75,24 +72,16 @@ pub proof fn terms_swap(a: Ratio, b: Ratio, c: Ratio) {
 
 proof fn times_distributes(a: Ratio, b: Ratio, c: Ratio) {
   claim rank(times(plus(a, b), c), plus(times(a, c), times(b, c))) == 0
-
-  prove gap(times(plus(a, b), c), plus(times(a, c), times(b, c))) == 0
 }
 
 pub proof fn adding_keeps_rank(a: Ratio, b: Ratio, step: Ratio) {
   claim rank(plus(a, step), plus(b, step)) == rank(a, b)
-
-  prove gap(plus(a, step), plus(b, step)) == gap(a, b) * (step.bottom * step.bottom)
-
-  scaling_keeps_sign(gap(a, b), step.bottom * step.bottom)
 }
 
 proof fn multiplying_keeps_rank(a: Ratio, b: Ratio, rate: Ratio) {
   claim if rate.top > 0 or rank(a, b) == 0 { rank(times(a, rate), times(b, rate)) == rank(a, b) }
 
   prove gap(times(a, rate), times(b, rate)) == gap(a, b) * (rate.top * rate.bottom)
-
-  if rate.top > 0 { scaling_keeps_sign(gap(a, b), rate.top * rate.bottom) }
 }
 
 pub proof fn sums_agree(a: Ratio, same_a: Ratio, b: Ratio, same_b: Ratio) {
@@ -107,7 +96,7 @@ proof fn products_agree(a: Ratio, same_a: Ratio, b: Ratio, same_b: Ratio) {
   require rank(a, same_a) == 0, rank(b, same_b) == 0
   claim rank(times(a, b), times(same_a, same_b)) == 0
 
+  // One factor is replaced at a time.
   multiplying_keeps_rank(a, same_a, b)
   multiplying_keeps_rank(b, same_b, same_a)
-  prove times(same_a, b) == times(b, same_a) and times(same_a, same_b) == times(same_b, same_a)
 }

@@ -10,7 +10,6 @@ pub proof fn Scale.keeps_order(self, a: Fraction, x: Fraction, b: Fraction, y: F
   claim order(a, b) == order(x, y)
 
   (p, q) = (reading(a, x), reading(b, y))
-  lines.order_is_rank(x, y)
   prove every i in 0..@segments.size {
     every j in 0..@segments.size {
       if @covers(i, a) and @passes(i, p) and @covers(j, b) and @passes(j, q) {
@@ -42,7 +41,6 @@ proof fn passes_its_ends(scale: Scale, at: Int) {
   }
 
   segment = scale.segments[at]
-  lines.same_readings_are_in_line(scale.start_of(at), scale.start_of(at), segment.rate)
   if scale.segments.get(at + 1) is some(next) {
     lines.shifting_keeps_line(
       segment.first_reading(),
@@ -62,6 +60,8 @@ proof fn edges_agree(scale: Scale, at: Int, point: Reading) {
   }
 
   passes_its_ends(scale, at)
+
+  // Both ends are on the segment's line, as the point is.
   segment_keeps_order(scale, at, point, scale.start_of(at))
   if at + 1 < scale.segments.size {
     segment_keeps_order(scale, at, point, scale.start_of(at + 1))

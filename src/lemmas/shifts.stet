@@ -31,7 +31,6 @@ proof fn shift_can_come_first(
   segment = scale.segments[at]
   (start, point) = (reading(segment.beat, scale.shift), reading(beat, partial))
   lines.shifting_keeps_line(start, point, segment.rate, segment.value)
-  prove start.shifted(segment.value).value == scale.start_of(at).value
   lines.sum_is_plus(value, partial, segment.value)
   line_takes_same_reading(
     scale.start_of(at),
@@ -126,7 +125,6 @@ proof fn unshifted_value_fits(scale: Scale, at: Int, value: Fraction) {
     previous.rate,
   )
   if scale.segments.get(at + 1) is some(next) {
-    passes_its_ends(scale, at)
     line_takes_same_reading(
       scale.start_of(at + 1),
       segment.first_reading(),
