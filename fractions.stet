@@ -17,7 +17,8 @@ Fraction is Equal {
   fn equals(self, other: Self) -> Bool {
     claim result == (order(self, other) == 0)
 
-    @compare(other) == 0
+    // With `compare` here, an importer couldn't prove a claim that uses `==` (test/own_claim.sh).
+    compare_in_full(self, other) == 0
   }
 }
 
@@ -51,21 +52,20 @@ internal fn Fraction.words(self) -> Size { @denominator.magnitude.limbs.size }
 pub fn Fraction.compare(self, other: Fraction) -> Int {
   claim result == order(self, other)
 
-  if @denominator == other.denominator { return @numerator.compare(other.numerator) }
-
   // Long fractions are slow to multiply out, and their leading bits nearly always settle it.
   if i128(@words()) * other.words() > 200 and @sign() > 0 and other.sign() > 0 {
     (own, others) = (@bounds(), other.bounds())
-    if multiply_out(own.high, others.low) < 0 { return -1 }
-    if multiply_out(own.low, others.high) > 0 { return 1 }
+    if compare_in_full(own.high, others.low) < 0 { return -1 }
+    if compare_in_full(own.low, others.high) > 0 { return 1 }
   }
 
-  multiply_out(self, other)
+  compare_in_full(self, other)
 }
 
-fn multiply_out(a: Fraction, b: Fraction) -> Int {
+fn compare_in_full(a: Fraction, b: Fraction) -> Int {
   claim result == order(a, b)
 
+  if a.denominator == b.denominator { return a.numerator.compare(b.numerator) }
   a.numerator.mul(b.denominator).compare(b.numerator.mul(a.denominator))
 }
 
