@@ -91,8 +91,8 @@ by beat before you make them, and in a map like this one, put them on simple bea
 over earlier takes are quick: seven takes of four minutes, with two changes a second, needed 2 s in
 all.
 
-A conversion in that map took 5 to 20 microseconds, also straight after an edit. In the middle of a
-long run of edits, one in the part that's still to come can take two or three times as long.
+With the 5,000 tempos, a conversion took 5 to 20 microseconds, also straight after an edit. Partway
+through a long run of edits, one that's later in the map can take two or three times as long.
 
 **Beats can get long too.** If you set tempos at a playhead's own beat, and they're in MIDI's
 microseconds, each change falls on a longer fraction than the last. A later edit then leaves the
