@@ -1,6 +1,8 @@
+import ./tests/helpers { empty_piece, names, reading }
+
 // Two bars of 4 at 120 bpm, which take 4 seconds, and then bars of 3 at 90 bpm.
 fn song() -> Timeline<Text> {
-  var piece = Timeline<Text>.new(bpm(120), bars_of(4))
+  var piece = empty_piece()
   piece.set_meter(bar(3), bars_of(3))
   _ = piece.set_tempo(seconds(4), bpm(90))
   piece
@@ -87,26 +89,20 @@ test "a long accelerando stays exact" {
   expect piece.beat_at(:seconds(time)) == fraction(60)
 }
 
-fn names(events: [Event<Text>]) -> Text { events.map(event => "{event.value}").join(" ") }
-
-fn Timeline.place_of(self, id: EventId) -> Text? {
-  event = try @event(id)
-  "{event.pin}: beat {event.beat}, {event.seconds} s"
-}
-
 test "a tempo change leaves each event fixed on its own scale" {
   var piece = song()
   (chord, flash) = (piece.add(bar(2), "chord"), piece.add(seconds(2), "flash"))
   _ = piece.set_tempo(beat(0), bpm(80))
-  expect piece.place_of(chord) == "beat: beat 4, 3 s"
-  expect piece.place_of(flash) == "time: beat 8/3, 2 s"
+  expect reading(piece, chord) == "chord on its beat: beat 4, 3 s"
+  expect reading(piece, flash) == "flash on its time: beat 8/3, 2 s"
 }
 
 test "a meter change moves barlines and not events" {
   var piece = song()
   chord = piece.add(bar(2), "chord")
   piece.set_meter(bar(1), bars_of(2))
-  expect piece.place_of(chord) == "beat: beat 4, 2 s" and piece.bar_at(beat(4)).number == 3
+  expect reading(piece, chord) == "chord on its beat: beat 4, 2 s"
+  expect piece.bar_at(beat(4)).number == 3
 }
 
 test "events on an edge are in the later window, in the order that they were added" {
@@ -131,7 +127,7 @@ test "an event can be edited, pinned to the other scale and removed" {
   var piece = song()
   id = piece.add(beat(4), "chord")
   if edit piece.value(id) is some(name) { name.add("!") }
-  expect piece.move(id, seconds(3)) and piece.place_of(id) == "time: beat 6, 3 s"
+  expect piece.move(id, seconds(3)) and reading(piece, id) == "chord! on its time: beat 6, 3 s"
   expect piece.move(id, bar(3, 3)) fails :outside_bar
   expect names(piece.events()) == "chord!" and piece.remove(id) == "chord!"
 

@@ -1,39 +1,14 @@
-import timeline { Delivery, EventId, Fraction, PlayheadId, Position, Timeline }
-import timeline { bar, bars_of, beat, bpm, seconds }
+import timeline { Timeline, bar, bars_of, beat, bpm, seconds }
 import timeline/fractions { fraction }
+import ./helpers { Sample, empty_piece, id_of, names, place, step_by, step_to }
 
 // 120 bpm and 4 beats to a bar, with notes N0 to N15 on beats 0 to 15, cue A at 3 s and B at 5 s.
 fn scene() -> Timeline<Text> {
-  var piece = Timeline<Text>.new(bpm(120), bars_of(4))
+  var piece = empty_piece()
   for number in 0..16 { _ = piece.add(beat(number), "N{number}") }
   _ = piece.add(seconds(3), "A")
   _ = piece.add(seconds(5), "B")
   piece
-}
-
-fn place(piece: Timeline<Text>, id: PlayheadId) -> Text? {
-  at = try piece.playhead(id)
-  "{at.pin}: beat {at.beat}, {at.seconds} s"
-}
-
-fn id_of(piece: Timeline<Text>, name: Str) -> EventId {
-  piece.events().first_where(event => event.value == name)?.id else panic("no such event")
-}
-
-// An event that's late has the seconds after it, as in "B+3".
-fn name_of(due: Delivery<Text>) -> Text {
-  if due.lateness == fraction(0) { due.event.value } else { "{due.event.value}+{due.lateness}" }
-}
-
-// These two return the names that a step delivers, or none if there's no such playhead.
-fn step_to(edit piece: Timeline<Text>, id: PlayheadId, end: Position) -> Text? {
-  var heard = List<Text>()
-  if piece.step_to(id, end, due => heard.push(name_of(due))) { heard.join(" ") } else { none }
-}
-
-fn step_by(edit piece: Timeline<Text>, id: PlayheadId, duration: Fraction) -> Text? {
-  var heard = List<Text>()
-  if piece.step_by(id, duration, due => heard.push(name_of(due))) { heard.join(" ") } else { none }
 }
 
 test "a playhead is pinned as an event would be, when it starts and when it jumps" {
@@ -259,13 +234,11 @@ test "with no edits, steps deliver what consecutive windows would, and nothing i
   var edge = each(beat(-1), seconds(-1, 2), bar(1), seconds(1, 3))
   head = piece.start_playhead(edge)
   for next in [beat(1), seconds(1, 2), bar(2), seconds(3), beat(22, 3), seconds(5), bar(9)] {
-    window = piece.window(edge, next).map(event => "{event.value}").join(" ")
+    window = names(piece.window(edge, next))
     expect step_to(edit piece, head, next) == window
     edge = next
   }
 }
-
-unique type Sample { name: Text }
 
 test "a step delivers values that can't be copied" {
   var piece = Timeline<Sample>.new(bpm(120), bars_of(4)), heard = ""
@@ -275,7 +248,7 @@ test "a step delivers values that can't be copied" {
 }
 
 test "tempo edits that go back and forth in the map each take effect at once" {
-  var piece = Timeline<Text>.new(bpm(120), bars_of(4))
+  var piece = empty_piece()
   for (number, tempo) in [(4, 60), (8, 240), (12, 120)] {
     _ = piece.set_tempo(beat(number), bpm(tempo))
   }
@@ -284,7 +257,7 @@ test "tempo edits that go back and forth in the map each take effect at once" {
   head = piece.start_playhead(beat(12))
 
   expect piece.set_tempo(beat(0), bpm(240)).size == 2
-  expect piece.events().map(event => "{event.value}") == ["N", "L"]
+  expect names(piece.events()) == "N L"
   expect place(piece, head) == "beat: beat 12, 6 s"
 
   _ = piece.set_tempo(beat(4), bpm(120))
@@ -295,13 +268,13 @@ test "tempo edits that go back and forth in the map each take effect at once" {
   expect place(piece, head) == "beat: beat 12, 6 s"
 
   expect piece.insert_bars(2).size == 2
-  expect piece.events().map(event => "{event.value}") == ["L", "N"]
+  expect names(piece.events()) == "L N"
   expect place(piece, head) == "beat: beat 16, 8 s"
   expect step_by(edit piece, head, fraction(0)) == "L+2"
 }
 
 test "a copy has its own events, tempos and playheads" {
-  var piece = Timeline<Text>.new(bpm(120), bars_of(4))
+  var piece = empty_piece()
   (cue, head) = (piece.add(beat(1), "cue"), piece.start_playhead(beat(0)))
   var saved = copy piece
   _ = piece.add(beat(8), "A")
