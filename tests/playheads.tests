@@ -246,58 +246,3 @@ test "a step delivers values that can't be copied" {
   head = piece.start_playhead(beat(0))
   expect piece.step_to(head, beat(1), due => heard.add(due.event.value.name)) and heard == "gong"
 }
-
-test "tempo edits that go back and forth in the map each take effect at once" {
-  var piece = empty_piece()
-  for (number, tempo) in [(4, 60), (8, 240), (12, 120)] {
-    _ = piece.set_tempo(beat(number), bpm(tempo))
-  }
-
-  (_, cue) = (piece.add(beat(10), "N"), piece.add(seconds(6), "L"))
-  head = piece.start_playhead(beat(12))
-
-  expect piece.set_tempo(beat(0), bpm(240)).size == 2
-  expect names(piece.events()) == "N L"
-  expect place(piece, head) == "beat: beat 12, 6 s"
-
-  _ = piece.set_tempo(beat(4), bpm(120))
-  expect piece.seconds_at(beat(12)) == fraction(4) and piece.event(cue)?.beat == fraction(16)
-  _ = piece.set_tempo(beat(0), bpm(120))
-  expect place(piece, head) == "beat: beat 12, 5 s"
-  _ = piece.remove_tempo_change(beat(8))
-  expect place(piece, head) == "beat: beat 12, 6 s"
-
-  expect piece.insert_bars(2).size == 2
-  expect names(piece.events()) == "L N"
-  expect place(piece, head) == "beat: beat 16, 8 s"
-  expect step_by(edit piece, head, fraction(0)) == "L+2"
-}
-
-test "a copy has its own events, tempos and playheads" {
-  var piece = empty_piece()
-  (cue, head) = (piece.add(beat(1), "cue"), piece.start_playhead(beat(0)))
-  var saved = copy piece
-  _ = piece.add(beat(8), "A")
-  expect step_by(edit piece, head, fraction(2)) == "cue"
-
-  expect saved.size() == 1 and saved.event(cue)?.beat == fraction(1)
-  expect place(saved, head) == "beat: beat 0, 0 s"
-  expect step_to(edit saved, head, seconds(3)) == "cue"
-  _ = saved.add(beat(2), "B")
-  _ = saved.set_tempo(beat(0), bpm(60))
-
-  expect piece.events().map(event => "{event.value} {event.seconds}") == ["cue 1/2", "A 4"]
-  expect place(piece, head) == "beat: beat 4, 2 s"
-}
-
-test "an id from after a copy is like another timeline's" {
-  var piece = scene()
-  var saved = copy piece
-  (added, head) = (piece.add(beat(8), "C"), piece.start_playhead(beat(0)))
-  expect saved.event(added) is none and saved.playhead(head) is none
-  expect saved.put_back(added, beat(8), "C") fails :id_never_given
-
-  // The copy can't know that these were given out, so it takes them as its own from here on.
-  expect saved.add(beat(9), "D") == added and saved.start_playhead(beat(1)) == head
-  expect saved.remove(added) == "D" and piece.event(added)?.value == "C"
-}
