@@ -240,6 +240,51 @@ test "with no edits, steps deliver what consecutive windows would, and nothing i
   }
 }
 
+test "after a slower tempo, the caller's clock can be behind a beat-pinned playhead" {
+  var piece = empty_piece()
+  (music, film) = (piece.start_playhead(beat(0)), piece.start_playhead(seconds(0)))
+  for head in [music, film] { _ = step_to(edit piece, head, seconds(10)) }
+  _ = piece.set_tempo(beat(0), bpm(119))
+  expect place(piece, music) == "beat: beat 20, 1200/119 s"
+  expect step_to(edit piece, music, seconds(1001, 100)) fails :step_backward
+  expect step_to(edit piece, film, seconds(1001, 100)) == ""
+  expect step_by(edit piece, music, fraction(1, 100)) == ""
+  expect piece.playhead(music)?.beat == fraction(120_119, 6000)
+}
+
+test "in a count-in, the tempo can be set at beat 0 and not at the playhead" {
+  var piece = empty_piece()
+  head = piece.start_playhead(beat(-4))
+  _ = step_by(edit piece, head, fraction(1))
+  expect place(piece, head) == "beat: beat -2, -1 s"
+  expect piece.set_tempo(beat(-2), bpm(60)) fails :before_start
+  expect place(piece, head) == "beat: beat -2, -1 s"
+  _ = piece.set_tempo(beat(0), bpm(60))
+  expect place(piece, head) == "beat: beat -2, -2 s"
+}
+
+test "a tempo change that's undone fires a cue from before the playhead's start" {
+  var piece = empty_piece()
+  _ = piece.add(seconds(3), "cue")
+  head = piece.start_playhead(beat(8))
+  _ = piece.set_tempo(beat(0), bpm(240))
+  _ = piece.set_tempo(beat(0), bpm(120))
+  expect step_by(edit piece, head, fraction(0)) == "cue+1"
+  expect step_by(edit piece, head, fraction(0)) == ""
+}
+
+test "shorter bars can put the next bar number behind a playhead" {
+  var piece = empty_piece()
+  _ = piece.add(beat(9), "note")
+  head = piece.start_playhead(beat(0))
+  expect step_to(edit piece, head, bar(3)) == ""
+  piece.set_meter(bar(1), bars_of(2))
+  expect place(piece, head) == "beat: beat 8, 4 s"
+  expect step_to(edit piece, head, bar(4)) fails :step_backward
+  expect step_to(edit piece, head, bar(6)) == "note"
+  expect place(piece, head) == "beat: beat 10, 5 s"
+}
+
 test "a step delivers values that can't be copied" {
   var piece = Timeline<Sample>.new(bpm(120), bars_of(4)), heard = ""
   _ = piece.add(beat(0), Sample { name: "gong" })
