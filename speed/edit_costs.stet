@@ -4,7 +4,8 @@
 
 import timeline { Position, TempoChange, Timeline, beat, seconds }
 import timeline/fractions { fraction }
-import ./tempo_maps { MapKind, check, reloaded, tracked_tempo }
+import ./answers { check }
+import ./tempo_maps { MapKind, reloaded, tracked_tempo }
 import ./timing { expect_under, time_of }
 
 const edits = 200

@@ -4,7 +4,8 @@
 import random
 import timeline { Position, beat, seconds }
 import timeline/fractions { fraction }
-import ./tempo_maps { check, empty_piece }
+import ./answers { check }
+import ./tempo_maps { empty_piece }
 import ./timing { expect_under, time_of }
 
 const count = 120_000

@@ -3,7 +3,8 @@
 
 import timeline { beat }
 import timeline/fractions { fraction }
-import ./tempo_maps { check, empty_piece }
+import ./answers { check }
+import ./tempo_maps { empty_piece }
 import ./timing { expect_under, time_of }
 
 fn main() {

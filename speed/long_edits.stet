@@ -2,22 +2,15 @@
 
 import timeline { Tempo, TempoChange, Timeline, beat }
 import timeline/fractions { fraction }
-import ./tempo_maps {
-  check, conduct, empty_piece, millionths, reloaded, slider_tempo, tracked_piece,
-}
+import ./answers { check, millionths }
+import ./tempo_maps { conduct_take, empty_piece, reloaded, slider_tempo, tracked_piece }
 import ./timing { expect_under, time_of }
 
 fn rehearse_with_a_slider() {
   var piece = empty_piece(), took = 0s, endings = List<(Int?, Int)>()
   head = piece.start_playhead(beat(0))
   for earlier_takes in 0..7 {
-    took += time_of(() => {
-      _ = piece.jump(head, beat(0))
-      for step in 1..=480 {
-        conduct(edit piece, head, slider_tempo(earlier_takes * 480 + step))
-      }
-    })
-
+    took += time_of(() => conduct_take(edit piece, head, earlier_takes, 480, slider_tempo))
     end = piece.playhead(head) else panic("the playhead wasn't discarded")
     check(end.seconds == fraction(240), "a take ends at 240 s")
     endings.push((millionths(end.beat), piece.tempo_changes().size))

@@ -3,7 +3,8 @@
 
 import timeline { Fraction, beat, bpm }
 import timeline/fractions { fraction }
-import ./tempo_maps { check, conducted_piece, midi_tempo, millionths }
+import ./answers { check, millionths }
+import ./tempo_maps { conducted_piece, midi_tempo }
 import ./timing { expect_under, time_of }
 
 fn main() {

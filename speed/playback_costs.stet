@@ -4,7 +4,8 @@
 
 import timeline { Position, Timeline, beat, bpm, seconds }
 import timeline/fractions { fraction }
-import ./tempo_maps { MapKind, check }
+import ./answers { check }
+import ./tempo_maps { MapKind }
 import ./timing { expect_under, time_of }
 
 type Edit = set_by_beat | set_by_time | remove

@@ -1,7 +1,7 @@
-// Long tempo maps for the programs in this folder, and ways to check them.
+// Long tempo maps for the programs in this folder.
 
 import timeline { PlayheadId, Refusal, Tempo, Timeline, bars_of, beat, bpm }
-import timeline/fractions { Fraction, fraction }
+import timeline/fractions { fraction }
 
 pub fn empty_piece() -> Timeline<Int> { Timeline<Int>.new(bpm(120), bars_of(4)) }
 
@@ -21,14 +21,24 @@ pub fn tracked_piece(beats: Int) -> Timeline<Int> {
   piece
 }
 
-// Steps half a second, and sets the tempo at the playhead's own beat.
-pub fn conduct(edit piece: Timeline<Int>, head: PlayheadId, tempo: Tempo) {
-  _ = piece.step_by(head, fraction(1, 2), _ => {})
-  at = piece.playhead(head) else panic("the playhead wasn't discarded")
-  _ = piece.set_tempo(:beat(at.beat), tempo)
+// Plays one take from beat 0. After each step of half a second, it sets the next of `tempo`'s
+// tempos at the playhead's own beat. They're counted from 1, through all the takes.
+pub fn conduct_take(
+  edit piece: Timeline<Int>,
+  head: PlayheadId,
+  earlier_takes: Int,
+  steps: Int,
+  tempo: fn(Int) -> Tempo fails Refusal,
+) {
+  _ = piece.jump(head, beat(0))
+  for step in 1..=steps {
+    _ = piece.step_by(head, fraction(1, 2), _ => {})
+    at = piece.playhead(head) else panic("the playhead wasn't discarded")
+    _ = piece.set_tempo(:beat(at.beat), tempo(earlier_takes * steps + step))
+  }
 }
 
-// Has the tempos that were set live in some takes, each from beat 0.
+// Has the tempos that were set live in some takes.
 pub fn conducted_piece(
   takes: Int,
   steps: Int,
@@ -36,13 +46,7 @@ pub fn conducted_piece(
 ) -> Timeline<Int> {
   var piece = empty_piece()
   head = piece.start_playhead(beat(0))
-  for earlier_takes in 0..takes {
-    _ = piece.jump(head, beat(0))
-    for step in 1..=steps {
-      conduct(edit piece, head, tempo(earlier_takes * steps + step))
-    }
-  }
-
+  for earlier_takes in 0..takes { conduct_take(edit piece, head, earlier_takes, steps, tempo) }
   _ = piece.discard_playhead(head)
   piece
 }
@@ -70,13 +74,4 @@ pub fn reloaded(piece: Timeline<Int>) -> Timeline<Int> {
   var fresh = empty_piece()
   for change in piece.tempo_changes() { _ = fresh.set_tempo(:beat(change.beat), change.tempo) }
   fresh
-}
-
-// Rounds to the nearest millionth.
-pub fn millionths(number: Fraction) -> Int? {
-  number.mul(fraction(1_000_000)).add(fraction(1, 2)).floor().to_int()
-}
-
-pub fn check(is_true: Bool, what: Str) {
-  if not is_true { panic("it isn't true that {what}") }
 }
