@@ -64,7 +64,7 @@ zero is the caller's bug, and panics.
 
 Conversions and windows use binary searches. A report compares the order of all the events, so load
 a tempo map before its events. With 110,000 events and 1,000 tempos, a short window took 6 to 20
-microseconds, and a tempo change 0.1 to 0.3 seconds (test/large_piece.stet). Each step of a ramp
+microseconds, and a tempo change 0.1 to 0.3 seconds (speed/large_piece.stet). Each step of a ramp
 costs that much. Adding or removing an event shifts the later ones in a list, so add a very large
 piece in order: 100,000 events in reverse took a second, and 400,000 took 16. Putting an event back
 costs what adding it does.

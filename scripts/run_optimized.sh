@@ -1,6 +1,6 @@
 #!/bin/sh
 # Builds the program $1 and runs it with the other arguments. `stet test --scripts` doesn't optimize
-# a .stet script, so one that has time limits is run from here. Run it from the package's folder.
+# a .stet script, so the programs in speed/ are run from here. Run it from the package's folder.
 set -eu
 
 folder=$(mktemp -d)

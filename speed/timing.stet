@@ -20,3 +20,6 @@ pub fn expect_under(limit: Duration, job: Str, took: Duration) fails TooSlow {
   if took >= limit { fail TooSlow { job, took, limit } }
   Console.print("{job}: {took.ms()} ms, of {limit.ms()} allowed")
 }
+
+// This is for a job that has no limit.
+pub fn print_time(job: Str, took: Duration) { Console.print("{job}: {took.ms()} ms") }

@@ -1,0 +1,2 @@
+#!/bin/sh
+exec scripts/run_optimized.sh speed/large_piece.stet
