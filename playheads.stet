@@ -66,7 +66,7 @@ fn Timeline.advance(edit self, id: PlayheadId, end: Position) -> List<EventId> f
   }
 
   point = match end {
-    :seconds(time) => @playheads[id].point.moved_to(@clock, :time, time)
+    :seconds(time) => Point.pinned(@clock, :time, time, near: @playheads[id].point)
     else => @point_at(end)
   }
 
@@ -109,7 +109,8 @@ pub fn Timeline.discard_playhead(edit self, id: PlayheadId) -> Bool {
 }
 
 fn Timeline.new_playhead(self, at: Position) -> Playhead fails Refusal {
-  Playhead.new(if at is :seconds(_) { :time } else { :beat }, @point_at(at))
+  (pin, position) = @pin_for(at)
+  Playhead.new(pin, Point.pinned(@clock, pin, position))
 }
 
 // Whether each playhead remembers what it had delivered in `earlier`, and is still owed what it

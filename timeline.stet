@@ -163,6 +163,7 @@ pub fn Timeline.move(edit self, id: EventId, to: Position) -> Bool fails Refusal
   true
 }
 
+// The pin that a position asks for, and where it is on that scale.
 fn Timeline.pin_for(self, position: Position) -> (Pin, Fraction) fails Refusal {
   if position is :seconds(time) { (:time, time) } else { (:beat, @beat_at(position)) }
 }

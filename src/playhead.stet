@@ -49,11 +49,7 @@ pub fn Playhead.follow(edit self, schedule: Schedule, clock: Scale) {
   claim @is_on(clock) and @is_with(old self)
   claim if (old self).fits(schedule) { @carries_on(schedule, old self, schedule) }
 
-  now = match @pin {
-    :beat => Point { beat: @point.beat, seconds: clock.value_at(@point.beat) }
-    :time => Point { beat: clock.beat_at(@point.seconds), seconds: @point.seconds }
-  }
-
+  now = Point.pinned(clock, @pin, @point.position(@pin))
   @overdue.remove_all(schedule.between(now, @point))
   @go_to(schedule, now)
 }

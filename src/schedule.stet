@@ -14,15 +14,41 @@ pub type Pin = beat | time
 // One point, on both scales.
 pub data Point { beat: Fraction, seconds: Fraction }
 
-// Returns the point that's at `position` on the scale of `pin`. It's worked out from this one,
-// which can be much quicker than a plain conversion if the two are near.
-pub fn Point.moved_to(self, clock: Scale, pin: Pin, position: Fraction) -> Point {
+// Returns the point that's at `position` on the scale of `pin`. If `near` is given, it's worked out
+// from there, which can be much quicker than a plain conversion.
+pub fn Point.pinned(clock: Scale, pin: Pin, position: Fraction, near: read Point? = none) -> Point {
   claim identical(if pin is :beat { result.beat } else { result.seconds }, position)
-  claim if @is_on(clock) { result.is_on(clock) }
+  claim if near is some(known) {
+    if known.is_on(clock) { result.is_on(clock) }
+  } else {
+    result.is_on(clock)
+  }
 
   match pin {
-    :beat => Point { beat: position, seconds: clock.value_near(position, @beat, @seconds) }
-    :time => Point { beat: clock.beat_near(position, @beat, @seconds), seconds: position }
+    :beat => {
+      seconds = match near {
+        some(known) => clock.value_near(position, known.beat, known.seconds)
+        none => clock.value_at(position)
+      }
+
+      Point { beat: position, seconds }
+    }
+    :time => {
+      beat = match near {
+        some(known) => clock.beat_near(position, known.beat, known.seconds)
+        none => clock.beat_at(position)
+      }
+
+      Point { beat, seconds: position }
+    }
+  }
+}
+
+// Where this point is on the scale of `pin`.
+pub fn Point.position(self, pin: Pin) -> read Fraction {
+  match pin {
+    :beat => @beat
+    :time => @seconds
   }
 }
 
@@ -30,7 +56,7 @@ pub spec fn Point.is_on(self, clock: Scale) -> Bool { clock.reads(@beat, @second
 
 // Whether this point is after a position on the scale of `pin`.
 pub fn Point.is_past(self, pin: Pin, position: Fraction) -> Bool {
-  position.is_less_than(if pin is :beat { @beat } else { @seconds })
+  position.is_less_than(@position(pin))
 }
 
 pub spec fn Point.is_at_or_before(self, other: Point) -> Bool {
@@ -76,13 +102,13 @@ pub fn Schedule.insert_beats(edit self, start: Fraction, length: Fraction) {
   @on_beats.delay(start, length)
 }
 
-pub fn Schedule.locate(self, clock: Scale, id: EventId) -> (Pin, Point)? {
+// Returns an event's pin and its point, which is worked out from `near` if that's given.
+pub fn Schedule.locate(self, clock: Scale, id: EventId, near: read Point? = none) -> (Pin, Point)? {
   if @on_beats.positions.get(id) is some(beat) {
-    return (Pin.beat, Point { beat, seconds: clock.value_at(beat) })
+    return (Pin.beat, Point.pinned(clock, :beat, beat, near))
   }
 
-  seconds = try @on_clock.positions.get(id)
-  (Pin.time, Point { beat: clock.beat_at(seconds), seconds })
+  (Pin.time, Point.pinned(clock, :time, try @on_clock.positions.get(id), near))
 }
 
 // Locates each event from the one before it.
@@ -96,24 +122,11 @@ pub fn Schedule.locate_all(self, clock: Scale, ids: [EventId]) -> List<(Pin, Poi
       @falls_at(clock, ids[i], place.1.seconds) and place.1.is_on(clock)
     }
 
-    place = if places.last() is some((_, near)) {
-      @locate_from(clock, id, near)
-    } else {
-      @locate(clock, id)
-    }
-
+    place = @locate(clock, id, near: places.last()?.1)
     places.push(place else panic("the schedule lists only its own events"))
   }
 
   places
-}
-
-fn Schedule.locate_from(self, clock: Scale, id: EventId, near: Point) -> (Pin, Point)? {
-  if @on_beats.positions.get(id) is some(beat) {
-    return (Pin.beat, near.moved_to(clock, :beat, beat))
-  }
-
-  (Pin.time, near.moved_to(clock, :time, try @on_clock.positions.get(id)))
 }
 
 // Returns every event, in order.
@@ -205,13 +218,7 @@ fn Schedule.merge(self, clock: Scale, by_beat: [EventId], by_time: [EventId]) ->
 
     invariant if last_cue is some(near) { near.is_on(clock) }
 
-    seconds = @on_clock.position(id)
-    cue = if last_cue is some(near) {
-      near.moved_to(clock, :time, seconds)
-    } else {
-      Point { beat: clock.beat_at(seconds), seconds }
-    }
-
+    cue = Point.pinned(clock, :time, @on_clock.position(id), near: last_cue)
     earlier = @on_beats.count_before(rest, cue.beat, id)
     prove every i, other in rest {
       if are_in_order {
