@@ -341,16 +341,12 @@ pub fn Timeline.tempo_at(self, at: Position) -> Tempo fails Refusal {
 pub fn Timeline.tempo_changes(self) -> List<TempoChange> {
   claim @has_tempos(result)
 
-  @clock.segments.map(change => TempoChange {
-    beat: change.beat,
-    tempo: Tempo { seconds_per_beat: change.rate },
-  })
+  @clock.map_changes((beat, rate) => TempoChange { beat, tempo: Tempo { seconds_per_beat: rate } })
 }
 
 internal spec fn Timeline.has_tempos(self, changes: [TempoChange]) -> Bool {
-  changes.size == @clock.segments.size and every i, segment in @clock.segments {
-    identical(changes[i].beat, segment.beat)
-      and identical(changes[i].tempo.seconds_per_beat, segment.rate)
+  changes.size == @clock.change_count() and every i, change in changes {
+    @clock.has_change(i, change.beat, change.tempo.seconds_per_beat)
   }
 }
 
@@ -391,9 +387,9 @@ pub fn Timeline.meter_at(self, at: Position) -> Meter fails Refusal {
 
 // Returns the opening meter, and then each change in order.
 pub fn Timeline.meter_changes(self) -> List<MeterChange> {
-  @meters.bars.segments.map(change => MeterChange {
-    beat: change.beat,
-    meter: Meter { beats_per_bar: @meters.beats_per_bar(change.beat) },
+  @meters.bars.map_changes((beat, _) => MeterChange {
+    beat,
+    meter: Meter { beats_per_bar: @meters.beats_per_bar(beat) },
   })
 }
 

@@ -20,7 +20,7 @@ BarPosition is Shown {
 // The scale counts the bars since beat 0, so a barline is wherever it reads a whole number.
 pub type MeterMap { pub readonly bars: Scale }
   // The meter never changes in the middle of a bar.
-  claim @bars.is_settled() and every change in @bars.segments { is_integer(change.value) }
+  claim @bars.changes_at_whole_values()
 
 pub fn MeterMap.new(beats_per_bar: Fraction) -> MeterMap {
   require beats_per_bar.sign() > 0
@@ -116,10 +116,7 @@ fn on_barlines(take bars: Scale) -> MeterMap fails Refusal {
   spec edited = bars
   bars.settle()
   proof bars.reads_alike(edited)
-  for change in bars.segments {
-    if not change.value.is_whole() { fail :strands_meter_change(change.beat) }
-  }
-
+  if bars.first_fractional_change() is some(beat) { fail :strands_meter_change(beat) }
   MeterMap { bars }
 }
 

@@ -3,18 +3,19 @@
 
 part lemmas/segments, lemmas/shifts, lemmas/edits
 
-import ../fractions { Fraction, fraction, is_sum, order, order_follows_signs }
+import ../fractions { Fraction, fraction, is_integer, is_sum, order, order_follows_signs }
 import ./lines { Reading, are_in_line, exact, plus, rank, reading }
 
-// From `beat`, where the scale reads `value`, it gains `rate` with each beat.
-pub data Segment { beat: Fraction, value: Fraction, rate: Fraction }
+// From `beat`, the scale gains `rate` with each beat. It reads `stored_value` there only if the
+// segment is settled, and otherwise that plus the scale's shift.
+type Segment { beat: Fraction, stored_value: Fraction, rate: Fraction }
 
-type Axis = beat | value
+type Axis = beat | stored_value
 
 fn Segment.start(self, axis: Axis) -> read Fraction {
   match axis {
     :beat => @beat
-    :value => @value
+    :stored_value => @stored_value
   }
 }
 
@@ -64,12 +65,14 @@ fn beat_along(
   beat
 }
 
-fn Segment.value_at(self, beat: Fraction) -> Fraction { value_along(@rate, @beat, @value, beat) }
+fn Segment.stored_value_at(self, beat: Fraction) -> Fraction {
+  value_along(@rate, @beat, @stored_value, beat)
+}
 
-fn Segment.beat_at(self, value: Fraction) -> Fraction {
+fn Segment.beat_at_stored(self, value: Fraction) -> Fraction {
   require @rate.sign() > 0
 
-  beat_along(@rate, @beat, @value, value)
+  beat_along(@rate, @beat, @stored_value, value)
 }
 
 // The first segment starts at beat 0 and also reaches back before it. The last one never ends.
@@ -77,14 +80,14 @@ fn Segment.beat_at(self, value: Fraction) -> Fraction {
 // An edit adds the same amount to the value of every later segment. That's too slow to do each time
 // in a long map, so only the first `settled` segments have their true values, and the rest are all
 // short by `shift`. An edit moves the border between the two parts to itself.
-pub type Scale { pub readonly segments: List<Segment>, pub readonly settled: Int, shift: Fraction }
+pub type Scale { segments: List<Segment>, settled: Int, shift: Fraction }
   claim 0 < @settled <= @segments.size
-  claim @segments[0].beat.top() == 0 and @segments[0].value.top() == 0
+  claim @segments[0].beat.top() == 0 and @segments[0].stored_value.top() == 0
   claim every segment in @segments { segment.rate.top() > 0 }
 
   // Each segment starts after the one before it, and from the value that that one has reached.
   claim every i in 1..@segments.size {
-    stored = @segments[i].first_reading()
+    stored = @segments[i].stored_reading()
     @segments[i - 1].leads_to(if i == @settled { stored.shifted(@shift) } else { stored })
   }
 
@@ -101,12 +104,12 @@ pub type Scale { pub readonly segments: List<Segment>, pub readonly settled: Int
 // Segments that were split off a scale. Their values are right only in relation to each other.
 type Tail { segments: List<Segment> }
   claim every segment in @segments { segment.rate.top() > 0 }
-  claim every i in 1..@segments.size { @segments[i - 1].leads_to(@segments[i].first_reading()) }
+  claim every i in 1..@segments.size { @segments[i - 1].leads_to(@segments[i].stored_reading()) }
 
 pub fn Scale.new(take rate: Fraction) -> Scale {
   require rate.sign() > 0
 
-  opening = Segment { beat: fraction(0), value: fraction(0), rate }
+  opening = Segment { beat: fraction(0), stored_value: fraction(0), rate }
   Scale { segments: [opening], settled: 1, shift: fraction(0) }
 }
 
@@ -121,11 +124,11 @@ fn Scale.value_in(self, at: Int, beat: Fraction) -> Fraction {
   claim @passes(at, reading(beat, result))
 
   segment = @segments[at]
-  if at < @settled { return segment.value_at(beat) }
+  if at < @settled { return segment.stored_value_at(beat) }
 
   // The segment's value is likely to be the longest term, so it's added last.
   partial = value_along(segment.rate, segment.beat, @shift, beat)
-  value = partial.add(segment.value)
+  value = partial.add(segment.stored_value)
   proof shift_can_come_first(self, at, beat, partial, value)
   value
 }
@@ -133,22 +136,22 @@ fn Scale.value_in(self, at: Int, beat: Fraction) -> Fraction {
 pub fn Scale.beat_at(self, value: Fraction) -> Fraction {
   claim @reads(result, value)
 
-  var at = @search(:value, value, 0, @settled)
+  var at = @search(:stored_value, value, 0, @settled)
   if at >= @settled - 1 and not @is_settled() {
     unshifted = value.sub(@shift)
-    at = @search(:value, unshifted, at, @segments.size)
+    at = @search(:stored_value, unshifted, at, @segments.size)
     proof shift_keeps_sides(self, value, unshifted)
     if at >= @settled {
-      beat = @segments[at].beat_at(unshifted)
+      beat = @segments[at].beat_at_stored(unshifted)
       proof shift_can_come_last(self, at, beat, unshifted, value)
       proof edges_agree(self, at, reading(beat, value))
       return beat
     }
   }
 
-  beat = @segments[at].beat_at(value)
-  proof lines.order_is_rank(@segments[at].value, value)
-  proof if at + 1 < @settled { lines.order_is_rank(value, @segments[at + 1].value) }
+  beat = @segments[at].beat_at_stored(value)
+  proof lines.order_is_rank(@segments[at].stored_value, value)
+  proof if at + 1 < @settled { lines.order_is_rank(value, @segments[at + 1].stored_value) }
   proof edges_agree(self, at, reading(beat, value))
   beat
 }
@@ -188,6 +191,23 @@ pub fn Scale.beat_near(
 }
 
 pub fn Scale.rate_at(self, beat: Fraction) -> Fraction { @segments[@index_at(beat)].rate }
+
+// Calls `describe` with the beat and rate of the opening, and then of each change in order.
+pub fn Scale.map_changes<R>(self, describe: fn(Fraction, Fraction) -> R) -> List<R> {
+  @segments.map(segment => describe(segment.beat, segment.rate))
+}
+
+// Returns the beat of the first change where the scale doesn't read a whole number.
+pub fn Scale.first_fractional_change(self) -> Fraction? {
+  require @is_settled()
+  claim (result is none) == @changes_at_whole_values()
+
+  for segment in @segments {
+    if not segment.stored_value.is_whole() { return segment.beat }
+  }
+
+  none
+}
 
 pub fn Scale.is_settled(self) -> Bool { @settled == @segments.size }
 
@@ -275,9 +295,9 @@ fn Scale.settle_next(edit self) {
   claim @settled == old @settled + 1 and have_same_changes(@segments, old @segments)
 
   at = @settled
-  value = @segments[at - 1].value_at(@segments[at].beat)
+  value = @segments[at - 1].stored_value_at(@segments[at].beat)
   proof true_value_leads_on(self, at, value)
-  @segments[at].value = value
+  @segments[at].stored_value = value
   @settled += 1
 }
 
@@ -286,9 +306,9 @@ fn Scale.unsettle_last(edit self) {
   claim @settled == old @settled - 1 and have_same_changes(@segments, old @segments)
 
   at = @settled - 1
-  value = @segments[at].value.sub(@shift)
+  value = @segments[at].stored_value.sub(@shift)
   proof unshifted_value_fits(self, at, value)
-  @segments[at].value = value
+  @segments[at].stored_value = value
   @settled -= 1
 }
 
@@ -314,8 +334,8 @@ fn Scale.rejoin(edit self, take tail: Tail) {
   first = tail.segments.first() else return
   last = @segments[@settled - 1]
   if not last.beat.is_less_than(first.beat) { panic("a tail comes after the last change") }
-  value = last.value_at(first.beat)
-  shift = value.sub(first.value)
+  value = last.stored_value_at(first.beat)
+  shift = value.sub(first.stored_value)
   proof shift_closes_gap(last, first, value, shift)
   if shift.sign() == 0 { @settled += tail.segments.size }
   @shift = shift
@@ -327,8 +347,9 @@ fn Scale.rejoin(edit self, take tail: Tail) {
 // with a long value and a short beat, and adds little to one whose beat is long anyway.
 fn Scale.is_slowed_by_shift(self) -> Bool {
   later = @segments[@settled..]
-  slowed =
-    later.count(segment => segment.is_dwarfed_by(@shift) and segment.is_dwarfed_by(segment.value))
+  slowed = later.count(
+    segment => segment.is_dwarfed_by(@shift) and segment.is_dwarfed_by(segment.stored_value)
+  )
   slowed > 2 * later.count(segment => not segment.is_dwarfed_by(@shift))
 }
 
@@ -342,8 +363,8 @@ fn Scale.append(edit self, take beat: Fraction, take rate: Fraction) {
   // A `require` would run before the call began, leaving Scale's claim about it nothing to prove.
   last = @segments[@segments.size - 1]
   if not last.beat.is_less_than(beat) { panic("changes are appended in order") }
-  value = last.value_at(beat)
-  @segments.push(Segment { beat, value, rate })
+  value = last.stored_value_at(beat)
+  @segments.push(Segment { beat, stored_value: value, rate })
   @settled += 1
 }
 
@@ -387,17 +408,31 @@ fn Scale.search(self, axis: Axis, point: Fraction, start: Int, end: Int) -> Int 
   low
 }
 
-spec fn Segment.first_reading(self) -> Reading { reading(@beat, @value) }
+spec fn Segment.stored_reading(self) -> Reading { reading(@beat, @stored_value) }
 
 spec fn Segment.leads_to(self, next: Reading) -> Bool {
-  order(@beat, next.beat) < 0 and are_in_line(@first_reading(), next, @rate)
+  order(@beat, next.beat) < 0 and are_in_line(@stored_reading(), next, @rate)
 }
 
 // Whether the two have the same beats and rates, whatever values they store.
-pub spec fn have_same_changes(a: [Segment], b: [Segment]) -> Bool {
+spec fn have_same_changes(a: [Segment], b: [Segment]) -> Bool {
   a.size == b.size and every i in 0..a.size {
     identical(a[i].beat, b[i].beat) and identical(a[i].rate, b[i].rate)
   }
+}
+
+// The opening counts as a change in these two.
+pub spec fn Scale.change_count(self) -> Int { @segments.size }
+
+pub spec fn Scale.has_change(self, at: Int, beat: Fraction, rate: Fraction) -> Bool {
+  0 <= at < @segments.size
+    and identical(@segments[at].beat, beat)
+    and identical(@segments[at].rate, rate)
+}
+
+// Whether the scale reads a whole number wherever its rate changes.
+pub spec fn Scale.changes_at_whole_values(self) -> Bool {
+  @is_settled() and every segment in @segments { is_integer(segment.stored_value) }
 }
 
 spec fn Scale.last_change(self) -> Fraction { @segments[@segments.size - 1].beat }
@@ -406,7 +441,7 @@ spec fn Scale.last_change(self) -> Fraction { @segments[@segments.size - 1].beat
 spec fn Scale.start_of(self, at: Int) -> Reading {
   require 0 <= at < @segments.size
 
-  stored = @segments[at].first_reading()
+  stored = @segments[at].stored_reading()
   if at < @settled { stored } else { stored.shifted(@shift) }
 }
 

@@ -132,10 +132,10 @@ pub proof fn Scale.keeps_sign(self, beat: Fraction, value: Fraction) {
   claim beat.top().sign() == value.top().sign()
 
   first = @segments[0]
-  reads_zero_at_zero(self, first.beat, first.value)
-  @keeps_order(beat, value, first.beat, first.value)
+  reads_zero_at_zero(self, first.beat, first.stored_value)
+  @keeps_order(beat, value, first.beat, first.stored_value)
   order_follows_signs(first.beat, beat)
-  order_follows_signs(first.value, value)
+  order_follows_signs(first.stored_value, value)
 }
 
 proof fn reads_zero_at_zero(scale: Scale, beat: Fraction, value: Fraction) {
@@ -143,6 +143,6 @@ proof fn reads_zero_at_zero(scale: Scale, beat: Fraction, value: Fraction) {
   claim scale.reads(beat, value)
 
   first = scale.segments[0]
-  lines.same_readings_are_in_line(first.first_reading(), reading(beat, value), first.rate)
+  lines.same_readings_are_in_line(first.stored_reading(), reading(beat, value), first.rate)
   passes_its_ends(scale, 0)
 }

@@ -43,8 +43,8 @@ proof fn passes_its_ends(scale: Scale, at: Int) {
   segment = scale.segments[at]
   if scale.segments.get(at + 1) is some(next) {
     lines.shifting_keeps_line(
-      segment.first_reading(),
-      next.first_reading(),
+      segment.stored_reading(),
+      next.stored_reading(),
       segment.rate,
       scale.shift,
     )

@@ -24,17 +24,17 @@ proof fn shift_can_come_first(
     reading(beat, partial),
     scale.segments[at].rate,
   )
-  require is_sum(value, partial, scale.segments[at].value)
+  require is_sum(value, partial, scale.segments[at].stored_value)
 
   claim scale.passes(at, reading(beat, value))
 
   segment = scale.segments[at]
   (start, point) = (reading(segment.beat, scale.shift), reading(beat, partial))
-  lines.shifting_keeps_line(start, point, segment.rate, segment.value)
-  lines.sum_is_plus(value, partial, segment.value)
+  lines.shifting_keeps_line(start, point, segment.rate, segment.stored_value)
+  lines.sum_is_plus(value, partial, segment.stored_value)
   line_takes_same_reading(
     scale.start_of(at),
-    point.shifted(segment.value),
+    point.shifted(segment.stored_value),
     reading(beat, value),
     segment.rate,
   )
@@ -49,7 +49,7 @@ proof fn shift_can_come_last(
 ) {
   require scale.settled <= at < scale.segments.size
   require are_in_line(
-    scale.segments[at].first_reading(),
+    scale.segments[at].stored_reading(),
     reading(beat, unshifted),
     scale.segments[at].rate,
   )
@@ -58,7 +58,7 @@ proof fn shift_can_come_last(
   claim scale.passes(at, reading(beat, value))
 
   (segment, point) = (scale.segments[at], reading(beat, unshifted))
-  lines.shifting_keeps_line(segment.first_reading(), point, segment.rate, scale.shift)
+  lines.shifting_keeps_line(segment.stored_reading(), point, segment.rate, scale.shift)
   lines.sum_is_plus(value, unshifted, scale.shift)
   line_takes_same_reading(
     scale.start_of(at),
@@ -72,11 +72,15 @@ proof fn shift_can_come_last(
 proof fn shift_keeps_sides(scale: Scale, value: Fraction, unshifted: Fraction) {
   require is_sum(value, unshifted, scale.shift)
   claim every i in scale.settled..scale.segments.size {
-    rank(exact(value), scale.start_of(i).value) == order(unshifted, scale.segments[i].value)
+    rank(exact(value), scale.start_of(i).value) == order(unshifted, scale.segments[i].stored_value)
   } by {
     lines.sum_is_plus(value, unshifted, scale.shift)
-    lines.order_is_rank(unshifted, scale.segments[i].value)
-    lines.adding_keeps_rank(exact(unshifted), exact(scale.segments[i].value), exact(scale.shift))
+    lines.order_is_rank(unshifted, scale.segments[i].stored_value)
+    lines.adding_keeps_rank(
+      exact(unshifted),
+      exact(scale.segments[i].stored_value),
+      exact(scale.shift),
+    )
   }
 }
 
@@ -107,44 +111,46 @@ proof fn true_value_leads_on(scale: Scale, at: Int, value: Fraction) {
 
 // The last settled segment still fits between its neighbors once the shift is taken off its value.
 proof fn unshifted_value_fits(scale: Scale, at: Int, value: Fraction) {
-  require 0 < at, at == scale.settled - 1, is_sum(scale.segments[at].value, value, scale.shift)
+  require 0 < at,
+    at == scale.settled - 1,
+    is_sum(scale.segments[at].stored_value, value, scale.shift)
 
   spec point = reading(scale.segments[at].beat, value)
 
   claim scale.segments[at - 1].leads_to(point.shifted(scale.shift))
   claim if scale.segments.get(at + 1) is some(next) {
-    are_in_line(point, next.first_reading(), scale.segments[at].rate)
+    are_in_line(point, next.stored_reading(), scale.segments[at].rate)
   }
 
   (previous, segment) = (scale.segments[at - 1], scale.segments[at])
-  lines.sum_is_plus(segment.value, value, scale.shift)
+  lines.sum_is_plus(segment.stored_value, value, scale.shift)
   line_takes_same_reading(
-    previous.first_reading(),
-    segment.first_reading(),
+    previous.stored_reading(),
+    segment.stored_reading(),
     point.shifted(scale.shift),
     previous.rate,
   )
   if scale.segments.get(at + 1) is some(next) {
     line_takes_same_reading(
       scale.start_of(at + 1),
-      segment.first_reading(),
+      segment.stored_reading(),
       point.shifted(scale.shift),
       segment.rate,
     )
-    lines.shifting_keeps_line(point, next.first_reading(), segment.rate, scale.shift)
+    lines.shifting_keeps_line(point, next.stored_reading(), segment.rate, scale.shift)
   }
 }
 
 proof fn shift_closes_gap(last: Segment, next: Segment, value: Fraction, shift: Fraction) {
-  require last.leads_to(reading(next.beat, value)), is_sum(value, shift, next.value)
-  claim last.leads_to(next.first_reading().shifted(shift))
-  claim if shift.top() == 0 { last.leads_to(next.first_reading()) }
+  require last.leads_to(reading(next.beat, value)), is_sum(value, shift, next.stored_value)
+  claim last.leads_to(next.stored_reading().shifted(shift))
+  claim if shift.top() == 0 { last.leads_to(next.stored_reading()) }
 
-  (start, shifted) = (last.first_reading(), next.first_reading().shifted(shift))
-  lines.sum_is_plus(value, shift, next.value)
+  (start, shifted) = (last.stored_reading(), next.stored_reading().shifted(shift))
+  lines.sum_is_plus(value, shift, next.stored_value)
   line_takes_same_reading(start, reading(next.beat, value), shifted, last.rate)
   if shift.top() == 0 {
-    lines.zero_adds_nothing(exact(next.value), exact(shift))
-    line_takes_same_reading(start, shifted, next.first_reading(), last.rate)
+    lines.zero_adds_nothing(exact(next.stored_value), exact(shift))
+    line_takes_same_reading(start, shifted, next.stored_reading(), last.rate)
   }
 }
