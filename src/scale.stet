@@ -1,7 +1,7 @@
 // A scale that runs alongside the beats, at a rate that changes from time to time. The tempo map is
 // one, in seconds per beat, and the meter map is another, in bars per beat.
 
-part lemmas/segments, lemmas/shifts, lemmas/edits
+part shift, lemmas/segments, lemmas/shifts, lemmas/edits
 
 import ../fractions { Fraction, fraction, is_integer, is_sum, order, order_follows_signs }
 import ./lines { Reading, are_in_line, exact, plus, rank, reading }
@@ -77,9 +77,8 @@ fn Segment.beat_at_stored(self, value: Fraction) -> Fraction {
 
 // The first segment starts at beat 0 and also reaches back before it. The last one never ends.
 //
-// An edit adds the same amount to the value of every later segment. That's too slow to do each time
-// in a long map, so only the first `settled` segments have their true values, and the rest are all
-// short by `shift`. An edit moves the border between the two parts to itself.
+// Only the first `settled` segments store their true values, and the rest are all short by `shift`.
+// This file only reads those fields. shift.stet keeps them up to date, and says why they're there.
 pub type Scale { segments: List<Segment>, settled: Int, shift: Fraction }
   claim 0 < @settled <= @segments.size
   claim @segments[0].beat.top() == 0 and @segments[0].stored_value.top() == 0
@@ -101,17 +100,14 @@ pub type Scale { segments: List<Segment>, settled: Int, shift: Fraction }
     }
   }
 
-// Segments that were split off a scale. Their values are right only in relation to each other.
-type Tail { segments: List<Segment> }
-  claim every segment in @segments { segment.rate.top() > 0 }
-  claim every i in 1..@segments.size { @segments[i - 1].leads_to(@segments[i].stored_reading()) }
-
 pub fn Scale.new(take rate: Fraction) -> Scale {
   require rate.sign() > 0
 
   opening = Segment { beat: fraction(0), stored_value: fraction(0), rate }
   Scale { segments: [opening], settled: 1, shift: fraction(0) }
 }
+
+// Converting and reading.
 
 pub fn Scale.value_at(self, beat: Fraction) -> Fraction {
   claim @reads(beat, result)
@@ -209,7 +205,7 @@ pub fn Scale.first_fractional_change(self) -> Fraction? {
   none
 }
 
-pub fn Scale.is_settled(self) -> Bool { @settled == @segments.size }
+// Editing. Each edit splits off the later segments, works on the end and puts them back.
 
 // Sets the rate from `beat` until the next change. Later changes stay on their beats.
 pub fn Scale.set_rate(edit self, take beat: Fraction, take rate: Fraction) {
@@ -270,103 +266,7 @@ pub fn Scale.insert_beats(edit self, beat: Fraction, length: Fraction) {
   proof shared_changes_read_alike(self, earlier, kept, beat)
 }
 
-// Gives every segment its true value.
-pub fn Scale.settle(edit self) {
-  claim @is_settled() and have_same_changes(@segments, old @segments)
-
-  @move_border(@segments.size)
-  @shift = fraction(0)
-}
-
-fn Scale.move_border(edit self, to: Int) {
-  require 0 < to <= @segments.size
-  claim @settled == to and have_same_changes(@segments, old @segments)
-
-  while @settled != to {
-    decreases (@settled - to).abs()
-
-    if @settled < to { @settle_next() } else { @unsettle_last() }
-  }
-}
-
-// This works from the segment before, since adding the shift is slow if that's long.
-fn Scale.settle_next(edit self) {
-  require @settled < @segments.size
-  claim @settled == old @settled + 1 and have_same_changes(@segments, old @segments)
-
-  at = @settled
-  value = @segments[at - 1].stored_value_at(@segments[at].beat)
-  proof true_value_leads_on(self, at, value)
-  @segments[at].stored_value = value
-  @settled += 1
-}
-
-fn Scale.unsettle_last(edit self) {
-  require @settled > 1
-  claim @settled == old @settled - 1 and have_same_changes(@segments, old @segments)
-
-  at = @settled - 1
-  value = @segments[at].stored_value.sub(@shift)
-  proof unshifted_value_fits(self, at, value)
-  @segments[at].stored_value = value
-  @settled -= 1
-}
-
-// Keeps the first `count` segments, all settled, and returns the rest.
-fn Scale.split_off(edit self, count: Int) -> Tail {
-  require 0 < count <= @segments.size
-  claim @is_settled() and have_same_changes(@segments, (old @segments)[..count])
-  claim have_same_changes(result.segments, (old @segments)[count..])
-
-  // The border can go to `count` or on to the end, whichever is nearer.
-  is_end_nearer = @segments.size - @settled < @settled - count
-  @move_border(if is_end_nearer { @segments.size } else { count })
-  @settled = count
-  @shift = fraction(0)
-  Tail { segments: @segments.split_off(count) }
-}
-
-// Puts a tail back, to carry on from the value that the scale now reaches there.
-fn Scale.rejoin(edit self, take tail: Tail) {
-  require @is_settled()
-  claim have_same_changes(@segments, old @segments + (old tail).segments)
-
-  first = tail.segments.first() else return
-  last = @segments[@settled - 1]
-  if not last.beat.is_less_than(first.beat) { panic("a tail comes after the last change") }
-  value = last.stored_value_at(first.beat)
-  shift = value.sub(first.stored_value)
-  proof shift_closes_gap(last, first, value, shift)
-  if shift.sign() == 0 { @settled += tail.segments.size }
-  @shift = shift
-  @segments.append(take tail.segments)
-  if @is_slowed_by_shift() { @settle() }
-}
-
-// A sum is quick unless two of its terms are long. So a long shift slows the reading of a segment
-// with a long value and a short beat, and adds little to one whose beat is long anyway.
-fn Scale.is_slowed_by_shift(self) -> Bool {
-  later = @segments[@settled..]
-  slowed = later.count(
-    segment => segment.is_dwarfed_by(@shift) and segment.is_dwarfed_by(segment.stored_value)
-  )
-  slowed > 2 * later.count(segment => not segment.is_dwarfed_by(@shift))
-}
-
-fn Segment.is_dwarfed_by(self, number: Fraction) -> Bool { number.words() > 4 * @beat.words() + 4 }
-
-fn Scale.append(edit self, take beat: Fraction, take rate: Fraction) {
-  require rate.sign() > 0, @is_settled()
-  claim @is_settled() and identical(@last_change(), old beat)
-  claim identical(@segments[..@segments.size - 1], old @segments)
-
-  // A `require` would run before the call began, leaving Scale's claim about it nothing to prove.
-  last = @segments[@segments.size - 1]
-  if not last.beat.is_less_than(beat) { panic("changes are appended in order") }
-  value = last.stored_value_at(beat)
-  @segments.push(Segment { beat, stored_value: value, rate })
-  @settled += 1
-}
+// Searching.
 
 fn Scale.has_beat(self, at: Int, beat: Fraction) -> Bool {
   require 0 <= at < @segments.size
@@ -407,6 +307,8 @@ fn Scale.search(self, axis: Axis, point: Fraction, start: Int, end: Int) -> Int 
 
   low
 }
+
+// The claims are written in these terms, which are never compiled.
 
 spec fn Segment.stored_reading(self) -> Reading { reading(@beat, @stored_value) }
 
