@@ -48,12 +48,16 @@ pub fn Fraction.parts(self) -> (Integer, Integer) { (@numerator, @denominator) }
 // The denominator's length in 64-bit words, which is what the cost of arithmetic depends on.
 internal fn Fraction.words(self) -> Size { @denominator.magnitude.limbs.size }
 
+// Multiplying out costs about the product of two fractions' lengths in words. Taking their bounds
+// costs what a product of 100 does, and is wasted on a near tie, so it has to promise twice that.
+const long_product = 200
+
 // Returns -1, 0 or 1, as this is less than, equal to or greater than `other`.
 pub fn Fraction.compare(self, other: Fraction) -> Int {
   claim result == order(self, other)
 
   // Long fractions are slow to multiply out, and their leading bits nearly always settle it.
-  if i128(@words()) * other.words() > 200 and @sign() > 0 and other.sign() > 0 {
+  if i128(@words()) * other.words() > long_product and @sign() > 0 and other.sign() > 0 {
     (own, others) = (@bounds(), other.bounds())
     if compare_in_full(own.high, others.low) < 0 { return -1 }
     if compare_in_full(own.low, others.high) > 0 { return 1 }

@@ -7,6 +7,20 @@
 
 part of scale
 
+// These three decide when a shift is settled, and so affect only speed. They're rough, and
+// speed/long_edits.stet and speed/edit_costs.stet show what changing them does.
+
+// Settling a segment whose beat is long is slow and gains little, so the segments that would gain
+// have to outnumber those clearly. With 0, edits among live takes each settle the whole map.
+const settling_majority = 2
+
+// A sum already has the beat as a term, so a number only adds much if it's several times as long.
+const dwarfing_factor = 4
+
+// A few words cost little even beside the shortest beat. Each edit of a run lengthens the shift, so
+// without this margin a run settles the map more often, and takes about twice as long.
+const dwarfing_margin = 4
+
 // Segments that were split off a scale. Their values are right only in relation to each other.
 type Tail { segments: List<Segment> }
   claim every segment in @segments { segment.rate.top() > 0 }
@@ -66,10 +80,14 @@ fn Scale.is_slowed_by_shift(self) -> Bool {
   slowed = later.count(
     segment => segment.is_dwarfed_by(@shift) and segment.is_dwarfed_by(segment.stored_value)
   )
-  slowed > 2 * later.count(segment => not segment.is_dwarfed_by(@shift))
+  long_anyway = later.count(segment => not segment.is_dwarfed_by(@shift))
+  slowed > settling_majority * long_anyway
 }
 
-fn Segment.is_dwarfed_by(self, number: Fraction) -> Bool { number.words() > 4 * @beat.words() + 4 }
+// Whether `number` is much longer than this segment's beat.
+fn Segment.is_dwarfed_by(self, number: Fraction) -> Bool {
+  number.words() > dwarfing_factor * @beat.words() + dwarfing_margin
+}
 
 // Gives every segment its true value.
 pub fn Scale.settle(edit self) {

@@ -90,6 +90,11 @@ pub fn Track.between(self, start: Fraction, end: Fraction) -> [EventId] {
   @ids[low..high]
 }
 
+// Shifting an id along a list this many times costs roughly what listing its event does. So keeping
+// the shifts under this, for each event on the track, keeps them cheaper than a whole listing.
+// speed/late_costs.stet checks a step against that yardstick.
+const shifts_per_event = 2000
+
 // Returns those of `events` that are on this track, in order.
 pub fn Track.arrange(self, events: Set<EventId>) -> List<EventId> {
   claim every id: EventId {
@@ -98,9 +103,9 @@ pub fn Track.arrange(self, events: Set<EventId>) -> List<EventId> {
 
   claim is_in_order(@positions, result)
 
-  // Inserting them one by one can shift each past all the others. With so many that this might cost
-  // more than a pass through the track, they're picked out of that.
-  if i128(events.size) * events.size > i128(@ids.size) * 2000 {
+  // Inserting them one by one can shift each past all the others. With so many that this might be
+  // slow, they're picked out in a pass through the track.
+  if i128(events.size) * events.size > i128(@ids.size) * shifts_per_event {
     return @ids.filter(id => events.has(id))
   }
 
