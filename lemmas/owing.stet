@@ -1,4 +1,4 @@
-// The terms in which proved.stet follows a playhead, and why they match what a user reads.
+// The terms in which the laws follow a playhead, and why they match what a user reads.
 
 part of timeline
 
