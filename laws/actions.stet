@@ -50,23 +50,17 @@ fn make_edit(edit piece: Timeline<Text>, change: Edit) {
   }
 }
 
-// Makes a call, which may be refused. The first claim is about a playhead that it doesn't name.
-fn act(
-  edit piece: Timeline<Text>,
-  action: Action,
-  head: PlayheadId,
-  id: EventId,
-  is_delivered: Bool,
-) {
-  claim if playhead_of(action) != head and (old piece).remembers(head, id, is_delivered) {
-    piece.remembers(head, id, is_delivered)
-      and piece.owes(head, id)
-        == (piece.has_event(id)
-          and not is_delivered
-          and ((old piece).owes(head, id) or not piece.has_passed(head, id)))
+// Makes a call, which may be refused.
+fn act(edit piece: Timeline<Text>, action: Action) {
+  claim every head: PlayheadId {
+    every id: EventId {
+      if playhead_of(action) != head { keeps_account(piece, old piece, head, id) }
+    }
   }
 
-  claim if (old piece).has_given(id) { piece.has_given(id) }
+  claim every id: EventId {
+    if (old piece).has_given(id) { piece.has_given(id) }
+  }
 
   match action {
     :change(change) => make_edit(edit piece, change)
@@ -74,6 +68,24 @@ fn act(
     :step(other, stride) => _ = hear(edit piece, other, stride)
     :jump(other, to) => _ = piece.jump(other, to)
     :discard(other) => _ = piece.discard_playhead(other)
+  }
+}
+
+// Whether a playhead remembers whether it had delivered an event in `earlier`, and is owed that
+// event just if it should be.
+spec fn keeps_account(
+  piece: Timeline<Text>,
+  earlier: Timeline<Text>,
+  head: PlayheadId,
+  id: EventId,
+) -> Bool {
+  is_delivered = earlier.remembers(head, id, is_delivered: true)
+  if earlier.has_playhead(head) {
+    piece.remembers(head, id, is_delivered)
+      and piece.owes(head, id)
+        == (piece.has_event(id)
+          and not is_delivered
+          and (earlier.owes(head, id) or not piece.has_passed(head, id)))
   }
 }
 

@@ -21,7 +21,7 @@ pub fn playhead_delivers_what_it_owes_once(
     invariant piece.remembers(head, id, is_delivered) and is_owed == piece.owes(head, id)
 
     if playhead_of(action) != head {
-      act(edit piece, action, head, id, is_delivered) catch _ {}
+      act(edit piece, action) catch _ {}
       is_there = piece.event(id) is not none
       is_ahead_now = is_to_come(piece, head, id)
       is_owed = is_there and not is_delivered and (is_owed or is_ahead_now)

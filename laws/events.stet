@@ -126,8 +126,7 @@ fn add_and_go_on(edit piece: Timeline<Text>, at: Position, actions: [Action]) ->
   for action in actions {
     invariant piece.has_given(id)
 
-    // No playhead is being followed, so any will do.
-    act(edit piece, action, head: 0, id, is_delivered: false) catch _ {}
+    act(edit piece, action) catch _ {}
   }
 
   id

@@ -12,7 +12,7 @@ pub fn playhead_begins_where_asked(
   claim if succeeds { result }
 
   asked = asked_pin(piece, at)
-  head = if jumped is some(id) and piece.jump(id, at) { id } else { piece.start_playhead(at) }
+  head = begin(edit piece, jumped, at)
   position = playhead_position(piece, head)
   proof_only(identical(position, some(asked)))
 }
