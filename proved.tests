@@ -4,15 +4,22 @@
 import random
 import ./timeline { bars_of, beat, bpm, seconds }
 
+// Makes an edit, and returns whether it was safe.
+fn judge_and_make(edit piece: Timeline<Text>, edge: Position, change: Edit) -> Bool {
+  was_safe = is_safe(piece, edge, change)
+  make_edit(edit piece, change)
+  was_safe
+}
+
 // Plays up to `edge`, makes the edit and plays on. Returns the ids that were delivered, and whether
 // the edit was safe. One that's refused is.
 fn play_across(edit piece: Timeline<Text>, edge: Position, change: Edit) -> (List<EventId>, Bool) {
   first = piece.window(seconds(-99), edge).map(event => event.id)
-  is_safe = apply(edit piece, edge, change) catch _ { true }
+  was_safe = judge_and_make(edit piece, edge, change) catch _ { true }
 
   // If a meter edit has left the edge outside its bar, playback can't go on.
   second = piece.window(edge, seconds(99)).map(event => event.id) catch :outside_bar { [] }
-  (first + second, is_safe)
+  (first + second, was_safe)
 }
 
 test "a new opening tempo repeats or skips an event in the count-in" {
@@ -67,9 +74,9 @@ test "windows deliver each event once across an edit exactly when it's safe" {
   for number in -1..=5 {
     for change in spellings(original, number).flat_map(at => edits_at(original, at)) {
       var piece = copy original
-      (heard, is_safe) = play_across(edit piece, edge, change)
+      (heard, was_safe) = play_across(edit piece, edge, change)
       is_once = piece.events().all(event => heard.count(id => id == event.id) == 1)
-      expect is_once == (is_safe or piece == original)
+      expect is_once == (was_safe or piece == original)
     }
   }
 }
@@ -106,8 +113,8 @@ test "playback delivers each event once through many safe edits" {
       _ = piece.add(seconds(98), "end")  // edits_at needs an event that's still to come.
       edits = edits_at(piece, spellings(piece, number + rng.below(5) - 1)[rng.below(3)])
       var edited = piece
-      is_safe = apply(edit edited, edge, edits[rng.below(edits.size)]) catch _ { false }
-      if is_safe { piece = edited }
+      was_safe = judge_and_make(edit edited, edge, edits[rng.below(edits.size)]) catch _ { false }
+      if was_safe { piece = edited }
     }
 
     // Each event that's gone, whether it was removed now or some windows ago, may be put back.
@@ -115,8 +122,8 @@ test "playback delivers each event once through many safe edits" {
     for id in ids {
       if piece.event(id) is not none { continue }
       at = spellings(piece, number + rng.below(5) - 2)[rng.below(3)]
-      is_safe = can_put_back(piece, edge, at, is_delivered: heard.has(id))
-      if is_safe { piece.put_back(id, at, "undone") }
+      is_allowed = can_put_back(piece, edge, at, is_delivered: heard.has(id))
+      if is_allowed { piece.put_back(id, at, "undone") }
     }
   }
 

@@ -47,8 +47,9 @@ pub fn windows_deliver_once_across_safe_edit(
   was_behind = was is some(time) and time.is_less_than(turns)
   first = times_delivered(piece, id, start, edge)
 
+  if not is_safe(piece, edge, change) { return true }
   spec earlier = piece
-  if not apply(edit piece, edge, change) { return true }
+  make_safe_edit(edit piece, edge, change)
   prove piece.keeps_sides(earlier, edge, beat, turns)  // No event has crossed the edge.
 
   (reopens, closes) = (piece.seconds_at(edge), piece.seconds_at(end))
@@ -88,77 +89,46 @@ pub fn windows_deliver_once_across_put_back(
     or (first + second == 0 and (was.is_less_than(opens) or not now.is_less_than(closes)))
 }
 
-// Makes an edit between two windows that meet at `edge`, and returns whether it's one that
-// README.md's table calls safe.
-fn apply(edit piece: Timeline<Text>, edge: Position, change: Edit) -> Bool {
-  claim if succeeds and result {
+// Makes an edit, and shows that a safe one carries no event across `edge`.
+fn make_safe_edit(edit piece: Timeline<Text>, edge: Position, change: Edit) {
+  claim if succeeds and is_safe(old piece, edge, change) {
     piece.keeps_sides(old piece, edge, (old piece).beat_at(edge), (old piece).seconds_at(edge))
   }
 
   (beat, time) = (piece.beat_at(edge), piece.seconds_at(edge))
-  is_counting_in = if edge is :bar(place) { place.number < 1 } else { beat.sign() < 0 }
+  is_allowed = is_safe(piece, edge, change)
+  var until = copy beat
+  if change is :insert_bars(before, count) {
+    until = piece.beat_at(bar(before))
+
+    // The claims of `insert_bars` name this length, and a proof can only use calls that returned.
+    _ = fraction(count).mul(piece.meter_at(bar(before)).beats_per_bar)
+  }
+
   spec earlier = piece
+  make_edit(edit piece, change)
+  proof piece.keeps_edge(earlier, edge, beat, time, until)
+  prove if is_allowed { piece.keeps_sides(earlier, edge, beat, time) } by { cases change }
+}
+
+// Whether README.md's table calls an edit safe between two windows that meet at `edge`.
+fn is_safe(piece: Timeline<Text>, edge: Position, change: Edit) -> Bool {
+  beat = piece.beat_at(edge)
+  is_counting_in = if edge is :bar(place) { place.number < 1 } else { beat.sign() < 0 }
   match change {
-    :add(at) => {
-      is_safe = is_ahead(piece.beat_at(at), beat)
-      _ = piece.add(at, "")
-      is_safe
-    }
+    :add(at) | :remove_tempo_change(at) => is_ahead(piece.beat_at(at), beat)
     :move(id, to) => {
       event = piece.event(id) else return true
-      is_safe = is_ahead(event.beat, beat) == is_ahead(piece.beat_at(to), beat)
-      _ = piece.move(id, to)
-      is_safe
+      is_ahead(event.beat, beat) == is_ahead(piece.beat_at(to), beat)
     }
-    :remove(id) => {
-      _ = piece.remove(id)
-      proof piece.keeps_edge(earlier, edge, beat, time, beat)
-      prove piece.keeps_sides(earlier, edge, beat, time)
-      true
-    }
-    :put_back(id, at) => {
-      // The event was gone during the first window, which therefore didn't deliver it.
-      is_safe = is_ahead(piece.beat_at(at), beat)
-      piece.put_back(id, at, "")
-      is_safe
-    }
-    :set_tempo(at, tempo) => {
-      start = piece.beat_at(at)
-      is_safe = can_set(start, beat, is_counting_in)
-      _ = piece.set_tempo(at, tempo)
+    :remove(_) => true
 
-      // So the edge is in the part of the tempo map that hasn't changed.
-      prove if is_safe {
-        order(beat, start) <= 0 and (start.top() > 0 or beat.top() >= 0)
-      }
-
-      is_safe
-    }
-    :remove_tempo_change(at) => {
-      is_safe = is_ahead(piece.beat_at(at), beat)
-      _ = piece.remove_tempo_change(at)
-      is_safe
-    }
-    :set_meter(at, meter) => {
-      is_safe = can_set(piece.beat_at(at), beat, is_counting_in) or edge is not :bar(_)
-      piece.set_meter(at, meter)
-      is_safe
-    }
-    :remove_meter_change(at) => {
-      is_safe = is_ahead(piece.beat_at(at), beat) or edge is not :bar(_)
-      _ = piece.remove_meter_change(at)
-      is_safe
-    }
-    :insert_bars(before, count) => {
-      start = piece.beat_at(bar(before))
-      is_safe = is_ahead(start, beat)
-
-      // The claims of `insert_bars` name this length, and a proof can only use calls that returned.
-      _ = fraction(count).mul(piece.meter_at(bar(before)).beats_per_bar)
-      _ = piece.insert_bars(before, count)
-      proof piece.keeps_edge(earlier, edge, beat, time, start)
-      is_safe
-    }
+    // The event was gone during the first window, which therefore didn't deliver it.
+    :put_back(_, at) => is_ahead(piece.beat_at(at), beat)
+    :set_tempo(at, _) => can_set(piece.beat_at(at), beat, is_counting_in)
+    :set_meter(at, _) => can_set(piece.beat_at(at), beat, is_counting_in) or edge is not :bar(_)
+    :remove_meter_change(at) => is_ahead(piece.beat_at(at), beat) or edge is not :bar(_)
+    :insert_bars(before, _) => is_ahead(piece.beat_at(bar(before)), beat)
   }
 }
 
