@@ -215,7 +215,8 @@ pub fn Timeline.event(self, id: EventId) -> Event<T>? {
     @schedule.pins(id, event.pin, if event.pin is :beat { event.beat } else { event.seconds })
   }
 
-  (pin, point) = try @schedule.locate(@clock, id)
+  (pin, position) = try @schedule.pin_of(id)
+  point = Point.pinned(@clock, pin, position)
   Event { id, pin, beat: point.beat, seconds: point.seconds, value: @values[id] }
 }
 
@@ -286,7 +287,7 @@ pub fn Timeline.set_tempo(edit self, at: Position, tempo: Tempo) -> List<Reorder
   claim identical(self, Timeline { ..old self, clock: @clock, playheads: @playheads })
   claim if succeeds {
     until = (old self).beat_at(at)
-    @clock.reads_as(old @clock, until, has_count_in: until.top() > 0)
+    until.top() >= 0 and @clock.reads_as(old @clock, until, has_count_in: until.top() > 0)
   }
 
   claim if at is :beat(number) { fails == (number.top() < 0) }

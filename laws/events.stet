@@ -87,7 +87,10 @@ pub fn put_back_undoes_remove(
   prove piece.has_pins_of(earlier)
 
   (after, now, holds) = (listing(piece), place_of(piece, id), value_of(piece, id))
+  prove holds == held
+  prove identical(now, place)
   proof piece.same_pins_list_alike(earlier, after, before)
+  prove after == before
   proof_only(after == before and identical(now, place) and holds == held)
 }
 

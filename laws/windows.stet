@@ -47,9 +47,8 @@ pub fn windows_deliver_once_across_safe_edit(
   was_behind = was is some(time) and time.is_less_than(turns)
   first = times_delivered(piece, id, start, edge)
 
-  if not is_safe(piece, edge, change) { return true }
   spec earlier = piece
-  make_safe_edit(edit piece, edge, change)
+  if not make_if_safe(edit piece, edge, change) { return true }
   prove piece.keeps_sides(earlier, edge, beat, turns)  // No event has crossed the edge.
 
   (reopens, closes) = (piece.seconds_at(edge), piece.seconds_at(end))
@@ -89,26 +88,45 @@ pub fn windows_deliver_once_across_put_back(
     or (first + second == 0 and (was.is_less_than(opens) or not now.is_less_than(closes)))
 }
 
-// Makes an edit, and shows that a safe one carries no event across `edge`.
-fn make_safe_edit(edit piece: Timeline<Text>, edge: Position, change: Edit) {
-  claim if succeeds and is_safe(old piece, edge, change) {
+// Makes an edit if it's safe, and shows that it then carries no event across `edge`.
+fn make_if_safe(edit piece: Timeline<Text>, edge: Position, change: Edit) -> Bool {
+  claim if succeeds and result {
     piece.keeps_sides(old piece, edge, (old piece).beat_at(edge), (old piece).seconds_at(edge))
   }
 
   (beat, time) = (piece.beat_at(edge), piece.seconds_at(edge))
-  is_allowed = is_safe(piece, edge, change)
-  var until = copy beat
-  if change is :insert_bars(before, count) {
-    until = piece.beat_at(bar(before))
+  if not is_safe(piece, edge, change) { return false }
 
-    // The claims of `insert_bars` name this length, and a proof can only use calls that returned.
-    _ = fraction(count).mul(piece.meter_at(bar(before)).beats_per_bar)
+  // The maps read as they did as far as here.
+  until = match change {
+    :set_tempo(at, _) => piece.beat_at(at)
+    :insert_bars(before, count) => {
+      // The claims of `insert_bars` name this length, and a proof can only use calls that returned.
+      _ = fraction(count).mul(piece.meter_at(bar(before)).beats_per_bar)
+      piece.beat_at(bar(before))
+    }
+    else => copy beat
   }
+
+  prove order(beat, until) <= 0
+  prove if change is :set_tempo(_, _) { until.top() != 0 or beat.top() >= 0 }
 
   spec earlier = piece
   make_edit(edit piece, change)
   proof piece.keeps_edge(earlier, edge, beat, time, until)
-  prove if is_allowed { piece.keeps_sides(earlier, edge, beat, time) } by { cases change }
+
+  // The proof is too long to find for all the edits at once.
+  spec keeps_sides = piece.keeps_sides(earlier, edge, beat, time)
+  prove if change is :add(_) { keeps_sides }
+  prove if change is :move(_, _) { keeps_sides }
+  prove if change is :remove(_) { keeps_sides }
+  prove if change is :put_back(_, _) { keeps_sides }
+  prove if change is :set_tempo(_, _) { keeps_sides }
+  prove if change is :remove_tempo_change(_) { keeps_sides }
+  prove if change is :set_meter(_, _) { keeps_sides }
+  prove if change is :remove_meter_change(_) { keeps_sides }
+  prove if change is :insert_bars(_, _) { keeps_sides }
+  true
 }
 
 // Whether README.md's table calls an edit safe between two windows that meet at `edge`.

@@ -102,13 +102,12 @@ pub fn Schedule.insert_beats(edit self, start: Fraction, length: Fraction) {
   @on_beats.delay(start, length)
 }
 
-// Returns an event's pin and its point, which is worked out from `near` if that's given.
-pub fn Schedule.locate(self, clock: Scale, id: EventId, near: read Point? = none) -> (Pin, Point)? {
-  if @on_beats.positions.get(id) is some(beat) {
-    return (Pin.beat, Point.pinned(clock, :beat, beat, near))
-  }
+// Returns an event's pin, and its position on that scale.
+pub fn Schedule.pin_of(self, id: EventId) -> (Pin, read Fraction)? {
+  claim if result is some((pin, position)) { @pins(id, pin, position) } else { not @has(id) }
 
-  (Pin.time, Point.pinned(clock, :time, try @on_clock.positions.get(id), near))
+  if @on_beats.positions.get(id) is some(beat) { return (Pin.beat, beat) }
+  (Pin.time, try @on_clock.positions.get(id))
 }
 
 // Locates each event from the one before it.
@@ -122,8 +121,9 @@ pub fn Schedule.locate_all(self, clock: Scale, ids: [EventId]) -> List<(Pin, Poi
       @falls_at(clock, ids[i], place.1.seconds) and place.1.is_on(clock)
     }
 
-    place = @locate(clock, id, near: places.last()?.1)
-    places.push(place else panic("the schedule lists only its own events"))
+    (pin, position) = @pin_of(id) else panic("the schedule lists only its own events")
+    point = Point.pinned(clock, pin, position, near: places.last()?.1)
+    places.push((pin, point))
   }
 
   places
