@@ -342,11 +342,14 @@ pub fn Timeline.tempo_at(self, at: Position) -> Tempo fails Refusal {
 pub fn Timeline.tempo_changes(self) -> List<TempoChange> {
   claim @has_tempos(result)
 
-  @clock.map_changes((beat, rate) => TempoChange { beat, tempo: Tempo { seconds_per_beat: rate } })
+  List.filled_by(@clock.change_count(), at => {
+    change = @clock.change(at)
+    TempoChange { beat: change.beat, tempo: Tempo { seconds_per_beat: change.rate } }
+  })
 }
 
 internal spec fn Timeline.has_tempos(self, changes: [TempoChange]) -> Bool {
-  changes.size == @clock.change_count() and every i, change in changes {
+  @clock.has_change_count(changes.size) and every i, change in changes {
     @clock.has_change(i, change.beat, change.tempo.seconds_per_beat)
   }
 }
@@ -388,9 +391,9 @@ pub fn Timeline.meter_at(self, at: Position) -> Meter fails Refusal {
 
 // Returns the opening meter, and then each change in order.
 pub fn Timeline.meter_changes(self) -> List<MeterChange> {
-  @meters.bars.map_changes((beat, _) => MeterChange {
-    beat,
-    meter: Meter { beats_per_bar: @meters.beats_per_bar(beat) },
+  List.filled_by(@meters.bars.change_count(), at => {
+    start = @meters.bars.change(at).beat
+    MeterChange { beat: start, meter: Meter { beats_per_bar: @meters.beats_per_bar(start) } }
   })
 }
 

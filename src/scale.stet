@@ -10,6 +10,9 @@ import ./lines { Reading, are_in_line, exact, plus, rank, reading }
 // segment is settled, and otherwise that plus the scale's shift.
 type Segment { beat: Fraction, stored_value: Fraction, rate: Fraction }
 
+// What other modules can see of a segment.
+pub data Change { beat: read Fraction, rate: read Fraction }
+
 type Axis = beat | stored_value
 
 fn Segment.start(self, axis: Axis) -> read Fraction {
@@ -188,9 +191,14 @@ pub fn Scale.beat_near(
 
 pub fn Scale.rate_at(self, beat: Fraction) -> Fraction { @segments[@index_at(beat)].rate }
 
-// Calls `describe` with the beat and rate of the opening, and then of each change in order.
-pub fn Scale.map_changes<R>(self, describe: fn(Fraction, Fraction) -> R) -> List<R> {
-  @segments.map(segment => describe(segment.beat, segment.rate))
+// The changes are in order, and the opening rate counts as the first.
+pub fn Scale.change_count(self) -> Size { @segments.size }
+
+pub fn Scale.change(self, at: Int) -> Change {
+  require 0 <= at < @change_count()
+  claim @has_change(at, result.beat, result.rate)
+
+  Change { beat: @segments[at].beat, rate: @segments[at].rate }
 }
 
 // Returns the beat of the first change where the scale doesn't read a whole number.
@@ -323,8 +331,7 @@ spec fn have_same_changes(a: [Segment], b: [Segment]) -> Bool {
   }
 }
 
-// The opening counts as a change in these two.
-pub spec fn Scale.change_count(self) -> Int { @segments.size }
+pub spec fn Scale.has_change_count(self, count: Int) -> Bool { count == @segments.size }
 
 pub spec fn Scale.has_change(self, at: Int, beat: Fraction, rate: Fraction) -> Bool {
   0 <= at < @segments.size
