@@ -27,10 +27,7 @@ None.
 
 ## Other rules
 - A meter change may renumber the bar of an event or a playhead that was placed by its bar.
-- A tempo or meter change is pinned to its beat, even if it was placed by a time or a bar. One
-  that's set at 10 seconds is at 20 once the tempo before it is halved, and has to be removed there.
-- Positions before beat 0 are a count-in, in the opening tempo and meter, with bars 0, -1 and so on.
-  It can hold events, but no tempo change, meter change or inserted bar.
+- A count-in has bars 0, -1 and so on. It can hold events, but no meter change or inserted bar.
 - The opening tempo and meter can be replaced, but not removed.
 - A tempo holds until the next change. A ramp has to be written as many small changes.
 - A change that repeats the tempo or meter before it is kept, and so limits later edits to that one.
@@ -42,7 +39,6 @@ None.
 - An event that's moved keeps its id, and so its turn among simultaneous events.
 - If both the id and the position of a `put_back` are bad, the refusal is about the id.
 - Events that become simultaneous, or stop being so, are reported only if their listing changes.
-- Each edit is one moment for a playhead, so an event that's moved ahead and back again is owed.
 - A discarded playhead says so even if the call would otherwise be refused, and its id is never
   given out again.
 - A jump makes a playhead forget everything, even if it jumps to where it already is.
