@@ -39,11 +39,6 @@ pub proof fn same_readings_are_in_line(a: Reading, b: Reading, rate: Fraction) {
   sums_agree(a.value, b.value, b.scaled_beat(rate), a.scaled_beat(rate))
 }
 
-pub proof fn line_reverses(a: Reading, b: Reading, rate: Fraction) {
-  about are_in_line(a, b, rate)
-  claim are_in_line(a, b, rate) == are_in_line(b, a, rate)
-}
-
 pub proof fn line_is_transitive(a: Reading, b: Reading, c: Reading, rate: Fraction) {
   require are_in_line(a, b, rate), are_in_line(b, c, rate)
   claim are_in_line(a, c, rate)

@@ -1,7 +1,5 @@
 // Where the barlines fall. Bar 1 starts at beat 0, and a count-in has bars 0, -1 and so on.
 
-part lemmas/barlines
-
 import ../fractions {
   Fraction, fraction, equals_int, is_integer, is_sum, order, order_follows_signs, whole_difference,
 }

@@ -42,11 +42,6 @@ pub proof fn rank_is_transitive(a: Ratio, b: Ratio, c: Ratio) {
   prove gap(a, c) * b.bottom == gap(a, b) * c.bottom + gap(b, c) * a.bottom
 }
 
-pub proof fn plus_commutes(a: Ratio, b: Ratio) {
-  about plus(a, b)
-  claim plus(a, b) == plus(b, a)
-}
-
 pub proof fn order_is_rank(a: Fraction, b: Fraction) {
   claim order(a, b) == rank(exact(a), exact(b))
 }
