@@ -195,6 +195,7 @@ fn Schedule.merge(self, clock: Scale, by_beat: [EventId], by_time: [EventId]) ->
 
   var merged = List<EventId>(), rest = by_beat, last_cue: Point? = none
   for done, id in by_time {
+    // No event has been lost or repeated so far.
     invariant every other: EventId {
       merged.count_of(other) + rest.count_of(other)
         == by_beat.count_of(other) + by_time[..done].count_of(other)

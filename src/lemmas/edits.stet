@@ -95,7 +95,6 @@ proof fn neighbors_meet(scale: Scale, at: Int, point: Reading) {
   claim scale.passes(at - 1, point) == scale.passes(at, point)
 
   passes_its_ends(scale, at - 1)
-  passes_its_ends(scale, at)
   if scale.passes(at - 1, point) { edges_agree(scale, at - 1, point) }
   if scale.passes(at, point) { edges_agree(scale, at, point) }
   if scale.start_of(at).is_same(point) {
@@ -144,5 +143,4 @@ proof fn reads_zero_at_zero(scale: Scale, beat: Fraction, value: Fraction) {
 
   first = scale.segments[0]
   lines.same_readings_are_in_line(first.stored_reading(), reading(beat, value), first.rate)
-  passes_its_ends(scale, 0)
 }

@@ -46,7 +46,7 @@ pub proof fn Schedule.can_be_compared(
 
     // Neither track can have swapped two of its own events.
     @on_beats.ids_settle_order(earlier.on_beats, a, b)
-    @on_clock.ids_settle_order(earlier.on_clock, a, b)
+    @on_clock.ids_settle_order(earlier.on_clock, a, b)  // The same goes for the cues.
   }
 }
 
@@ -74,9 +74,7 @@ pub proof fn Schedule.same_pins_list_alike(
 
   claim ids == other_ids
 
-  if ids.size == 0 {
-    prove other_ids.size == 0 or ids.has(other_ids[0])
-  } else {
+  if ids.size > 0 {
     prove other_ids.has(ids[0])
     (a, b) = (ids[0], other_ids[0])
 

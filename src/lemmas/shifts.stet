@@ -147,7 +147,6 @@ proof fn shift_closes_gap(last: Segment, next: Segment, value: Fraction, shift: 
   claim if shift.top() == 0 { last.leads_to(next.stored_reading()) }
 
   (start, shifted) = (last.stored_reading(), next.stored_reading().shifted(shift))
-  lines.sum_is_plus(value, shift, next.stored_value)
   line_takes_same_reading(start, reading(next.beat, value), shifted, last.rate)
   if shift.top() == 0 {
     lines.zero_adds_nothing(exact(next.stored_value), exact(shift))
