@@ -16,8 +16,13 @@ pub data Point { beat: Fraction, seconds: Fraction }
 
 // Returns the point that's at `position` on the scale of `pin`. If `near` is given, it's worked out
 // from there, which can be much quicker than a plain conversion.
-pub fn Point.pinned(clock: Scale, pin: Pin, position: Fraction, near: read Point? = none) -> Point {
-  claim identical(if pin is :beat { result.beat } else { result.seconds }, position)
+pub fn Point.pinned(
+  clock: Scale,
+  pin: Pin,
+  take position: Fraction,
+  near: read Point? = none,
+) -> Point {
+  claim identical(if pin is :beat { result.beat } else { result.seconds }, old position)
   claim if near is some(known) {
     if known.is_on(clock) { result.is_on(clock) }
   } else {
