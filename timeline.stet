@@ -342,15 +342,16 @@ pub fn Timeline.tempo_at(self, at: Position) -> Tempo fails Refusal {
 pub fn Timeline.tempo_changes(self) -> List<TempoChange> {
   claim @has_tempos(result)
 
-  List.filled_by(@clock.change_count(), at => {
-    change = @clock.change(at)
-    TempoChange { beat: change.beat, tempo: Tempo { seconds_per_beat: change.rate } }
+  @clock.changes().map(change => TempoChange {
+    beat: change.beat,
+    tempo: Tempo { seconds_per_beat: change.rate },
   })
 }
 
 internal spec fn Timeline.has_tempos(self, changes: [TempoChange]) -> Bool {
-  @clock.has_change_count(changes.size) and every i, change in changes {
-    @clock.has_change(i, change.beat, change.tempo.seconds_per_beat)
+  changes.size == @clock.changes().size and every i, segment in @clock.changes() {
+    identical(changes[i].beat, segment.beat)
+      and identical(changes[i].tempo.seconds_per_beat, segment.rate)
   }
 }
 
@@ -391,9 +392,9 @@ pub fn Timeline.meter_at(self, at: Position) -> Meter fails Refusal {
 
 // Returns the opening meter, and then each change in order.
 pub fn Timeline.meter_changes(self) -> List<MeterChange> {
-  List.filled_by(@meters.bars.change_count(), at => {
-    start = @meters.bars.change(at).beat
-    MeterChange { beat: start, meter: Meter { beats_per_bar: @meters.beats_per_bar(start) } }
+  @meters.bars.changes().map(change => MeterChange {
+    beat: change.beat,
+    meter: Meter { beats_per_bar: @meters.beats_per_bar(change.beat) },
   })
 }
 

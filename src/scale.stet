@@ -7,11 +7,12 @@ import ../fractions { Fraction, fraction, is_integer, is_sum, order, order_follo
 import ./lines { Reading, are_in_line, exact, plus, rank, reading }
 
 // From `beat`, the scale gains `rate` with each beat. It reads `stored_value` there only if the
-// segment is settled, and otherwise that plus the scale's shift.
-type Segment { beat: Fraction, stored_value: Fraction, rate: Fraction }
-
-// What other modules can see of a segment.
-pub data Change { beat: read Fraction, rate: read Fraction }
+// segment is settled, and otherwise that plus the scale's shift, so other modules can't see it.
+pub type Segment {
+  pub readonly beat: Fraction,
+  stored_value: Fraction,
+  pub readonly rate: Fraction,
+}
 
 type Axis = beat | stored_value
 
@@ -191,14 +192,11 @@ pub fn Scale.beat_near(
 
 pub fn Scale.rate_at(self, beat: Fraction) -> Fraction { @segments[@index_at(beat)].rate }
 
-// The changes are in order, and the opening rate counts as the first.
-pub fn Scale.change_count(self) -> Size { @segments.size }
+// Returns the opening rate, and then each change in order.
+pub fn Scale.changes(self) -> [Segment] {
+  from self
 
-pub fn Scale.change(self, at: Int) -> Change {
-  require 0 <= at < @change_count()
-  claim @has_change(at, result.beat, result.rate)
-
-  Change { beat: @segments[at].beat, rate: @segments[at].rate }
+  @segments
 }
 
 // Returns the beat of the first change where the scale doesn't read a whole number.
@@ -329,14 +327,6 @@ spec fn have_same_changes(a: [Segment], b: [Segment]) -> Bool {
   a.size == b.size and every i in 0..a.size {
     identical(a[i].beat, b[i].beat) and identical(a[i].rate, b[i].rate)
   }
-}
-
-pub spec fn Scale.has_change_count(self, count: Int) -> Bool { count == @segments.size }
-
-pub spec fn Scale.has_change(self, at: Int, beat: Fraction, rate: Fraction) -> Bool {
-  0 <= at < @segments.size
-    and identical(@segments[at].beat, beat)
-    and identical(@segments[at].rate, rate)
 }
 
 // Whether the scale reads a whole number wherever its rate changes.
