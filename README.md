@@ -225,8 +225,9 @@ then took under 0.1 s.
 
 ## What's proved
 
-These hold for every call that returns, on one timeline whose values are Text. The files in laws/
-state most of them. Your release proves none again, unless a claim of yours relies on one.
+These hold for every call that returns, and are proved for timelines whose values are Text. Those
+about ids and deliveries don't reach across going back to a copy. The files in laws/ state most of
+them. Your release proves none again, unless a claim of yours relies on one.
 
 **Tempos and bars**
 
